@@ -1,0 +1,109 @@
+// A folder and everything in it, in memory. As on a disk, names are kept apart from the nodes that
+// they lead to, so a file can have several names or none.
+import sha256 { Sha256 }
+import ./contents { Contents }
+import ./log { Offset }
+
+pub type NodeId = Size
+pub type Mode = Int where 0 <= it <= 0o7777
+pub type Body = file(Contents) | folder(Map<Text, NodeId>) | symlink(Text)
+pub data Node { mode: Mode, body: Body }
+
+pub const top: NodeId = 0
+
+// A place for a name in a folder.
+pub data Slot { folder: NodeId, name: Text }
+
+pub type Edit =
+  | write(NodeId, Offset, List<u8>)
+  | resize(NodeId, Offset)
+  | bind(Slot, NodeId)
+  | unbind(Slot)
+
+pub type Tree { pub readonly nodes: List<Node> }
+
+// A name below the top folder. If it's a hard link, `first_path` is the name that was listed first.
+pub data Item { path: Text, node: NodeId, first_path: Text? }
+
+pub type Fingerprint = [u8; 32]
+
+pub fn Tree.new(mode: Mode = 0o755) -> Tree {
+  Tree { nodes: [Node { mode, body: :folder(Map()) }] }
+}
+
+// The node has no name until one is bound to it.
+pub fn Tree.add(edit self, take node: Node) -> NodeId {
+  id = @nodes.size
+  @nodes.push(node)
+  id
+}
+
+pub fn Tree.find(self, slot: Slot) -> NodeId? {
+  :folder(names) = @nodes[slot.folder].body else return none
+  names.get(slot.name)
+}
+
+pub fn Tree.apply(edit self, change: Edit) {
+  match change {
+    :write(file, offset, bytes) => @contents_of(file).write(offset, bytes)
+    :resize(file, size) => @contents_of(file).resize(size)
+    :bind(slot, node) => @names_in(slot.folder)[slot.name] = node
+    :unbind(slot) => _ = @names_in(slot.folder).swap_remove(slot.name)
+  }
+}
+
+pub fn Tree.contents_of(self, file: NodeId) -> edit Contents {
+  if edit @nodes[file].body is :file(contents) { return contents }
+  panic("the node is a file")
+}
+
+pub fn Tree.names_in(self, folder: NodeId) -> edit Map<Text, NodeId> {
+  if edit @nodes[folder].body is :folder(names) { return names }
+  panic("the node is a folder")
+}
+
+// Lists what can be reached from the top, with each folder before what it holds. The order doesn't
+// depend on how the tree came about.
+pub fn Tree.items(self) -> List<Item> {
+  var items = List<Item>(), first_paths = Map<NodeId, Text>()
+  var folders = Deque<(Text, NodeId)>()
+  folders.push_back(("", top))
+  while folders.pop_front() is some((prefix, folder)) {
+    names = @names_in(folder)
+    for name in names.keys().sorted() {
+      node = names.get(name) else panic("the name was just listed")
+      path = "{prefix}{name}"
+      items.push(Item { path, node, first_path: first_paths.get(node) })
+      if first_paths.has(node) { continue }
+      if @nodes[node].body is :folder(_) { folders.push_back(("{path}/", node)) }
+      first_paths[node] = path
+    }
+  }
+
+  items
+}
+
+// Two trees have the same fingerprint if they have the same names, modes, bytes, holes and links.
+pub fn Tree.fingerprint(self) -> Fingerprint {
+  var hash = Sha256.new()
+  for item in @items() {
+    node = @nodes[item.node]
+    hash.add("{item.path}\u{0}{node.mode} ")
+    if item.first_path is some(first) {
+      hash.add("link {first}\u{0}")
+      continue
+    }
+
+    match node.body {
+      :folder(_) => hash.add("folder\u{0}")
+      :symlink(target) => hash.add("symlink {target}\u{0}")
+      :file(contents) => {
+        offsets = contents.page_offsets()
+        hash.add("file {contents.size} {offsets}\u{0}")
+        for offset in offsets { hash.add(contents.page_at(offset)) }
+      }
+    }
+  }
+
+  hash.digest()
+}
