@@ -1,0 +1,122 @@
+// What a log did to the disk, and which parts of that a power cut can undo.
+import ./log { Line }
+import ./tree { Edit, Tree }
+
+// A position in `History.changes`.
+pub type ChangeId = Size
+
+// This comes after every line of every log.
+pub const not_durable: Line = 1 << 55
+
+// A part of an operation that reaches the disk whole or not at all.
+pub data Change {
+  line: Line,
+  edits: List<Edit>,
+  needs: List<ChangeId>,             // It can't be on the disk without these.
+  durable_from: Line = not_durable,  // From this moment on, it's sure to be on the disk.
+}
+
+// A commit that the store reported to its user.
+pub data Commit { line: Line, name: Text }
+
+// `start` already has a node, empty and with no name, for each file and folder that the log makes.
+pub data History { start: Tree, changes: List<Change>, commits: List<Commit>, last_line: Line }
+  where is_consistent(changes)
+
+// A change needs only earlier ones, which are durable by the time that it is.
+fn is_consistent(changes: [Change]) -> Bool {
+  every id, change in changes {
+    change.line < change.durable_from
+      and change.needs.all(need => need < id and changes[need].durable_from <= change.durable_from)
+  }
+}
+
+// A power cut: when it came, and for each change, whether it had reached the disk.
+pub type Cut { pub readonly moment: Line, pub readonly kept: List<Bool> }
+
+// Whether a power cut at `moment` could leave just the changes that are marked in `kept`.
+pub fn History.allows(self, moment: Line, kept: [Bool]) -> Bool {
+  kept.size == @changes.size and every id, change in @changes {
+    if kept[id] {
+      change.line <= moment and change.needs.all(need => kept[need])
+    } else {
+      moment < change.durable_from
+    }
+  }
+}
+
+// Returns the cut that keeps what's durable, and as much of `wanted` as it can. There's no other
+// way to make a Cut.
+pub fn History.cut(self, moment: Line, wanted: [Bool]) -> Cut {
+  require wanted.size == @changes.size
+  claim result.moment == moment and @allows(moment, result.kept)
+
+  // No possible cut is out of reach.
+  claim if @allows(moment, wanted) { result.kept == wanted }
+
+  // What was flushed is there, and nothing is there from after the cut.
+  claim every id, change in @changes {
+    if change.durable_from <= moment { result.kept[id] }
+  }
+
+  claim every id, change in @changes {
+    if change.line > moment { not result.kept[id] }
+  }
+
+  var kept = List<Bool>()
+  for id, change in @changes {
+    could_be_there = change.line <= moment and change.needs.all(need => kept[need])
+    kept.push(change.durable_from <= moment or (wanted[id] and could_be_there))
+  }
+
+  Cut { moment, kept }
+}
+
+// Adds all that the wanted changes need.
+pub fn History.with_needs(self, take wanted: List<Bool>) -> List<Bool> {
+  for id, change in reverse @changes {
+    if not wanted[id] { continue }
+    for need in change.needs { wanted[need] = true }
+  }
+
+  wanted
+}
+
+// Returns the last moment at which a power cut could still leave what this one did.
+pub fn History.last_moment(self, cut: Cut) -> Line {
+  require @allows(cut.moment, cut.kept) and cut.moment <= @last_line
+  claim cut.moment <= result <= @last_line and @allows(result, cut.kept)
+  claim result == @last_line or not @allows(result + 1, cut.kept)
+
+  var last = @last_line
+  for id, change in @changes {
+    invariant cut.moment <= last <= @last_line
+    invariant every seen in 0..id { cut.kept[seen] or last < @changes[seen].durable_from }
+
+    if not cut.kept[id] and change.durable_from <= last { last = change.durable_from - 1 }
+  }
+
+  last
+}
+
+// Returns the changes that were made before the cut, but didn't reach the disk.
+pub fn History.lost(self, cut: Cut) -> List<ChangeId> {
+  var lost = List<ChangeId>()
+  for id, change in @changes {
+    if change.line <= cut.moment and not cut.kept[id] { lost.push(id) }
+  }
+
+  lost
+}
+
+pub fn History.state_after(self, cut: Cut) -> Tree {
+  require @allows(cut.moment, cut.kept)
+
+  var state = copy @start
+  for id, change in @changes {
+    if not cut.kept[id] { continue }
+    for each_edit in change.edits { state.apply(each_edit) }
+  }
+
+  state
+}
