@@ -1,6 +1,10 @@
 // Helpers that several modules' tests share.
 import codec
 import ./contents { Contents }
+import ./history { History }
+import ./log
+import ./rules
+import ./translate
 import ./tree { Node, Slot, Tree }
 
 pub fn all_bytes(contents: Contents) -> List<u8> {
@@ -40,3 +44,9 @@ pub fn sketch(state: Tree) -> Text {
 }
 
 pub fn visible(bytes: [u8]) -> Text { codec.escape_bytes(bytes).replace(`\x00`, "_") }
+
+// Takes a log with ; between its lines. It starts with the file f, and sectors are two bytes long.
+pub fn history_of(lines: Str, rule_list: Str = "posix") -> History {
+  entries = log.parse(lines.replace(";", "\n"))
+  translate.history_of(tree_of([("f", "old")]), entries, rules.parse(rule_list, 2))
+}

@@ -20,6 +20,14 @@ pub type Edit =
   | bind(Slot, NodeId)
   | unbind(Slot)
 
+// Returns the file or folder that the edit changes.
+pub fn Edit.node(self) -> NodeId {
+  match self {
+    :write(file, _, _) | :resize(file, _) => file
+    :bind(slot, _) | :unbind(slot) => slot.folder
+  }
+}
+
 pub type Tree { pub readonly nodes: List<Node> }
 
 // A name below the top folder. If it's a hard link, `first_path` is the name that was listed first.

@@ -1,0 +1,114 @@
+// Works out what a log's operations mean under the chosen rules: the changes that each is made of,
+// what each change needs, and when it becomes durable.
+import ./history { Change, ChangeId, Commit, History }
+import ./log { BadLine, Entry, Line, Mistake, Offset, Operation, path_text }
+import ./rules { Rules }
+import ./tree { Edit, NodeId, Slot, Tree }
+
+part translate_data
+
+// The changes in one queue reach the disk in the order that they were made.
+type Queue = sector(NodeId, Int) | size(NodeId) | everything
+
+type Translator {
+  rules: Rules,
+  start: Tree,
+  live: Tree,  // The folder as the running store saw it.
+  line: Line = 0,
+  changes: List<Change> = [],
+  commits: Map<Text, Line> = Map(),
+  newest: Map<Queue, ChangeId> = Map(),
+  unflushed: Map<NodeId, List<ChangeId>> = Map(),  // What a flush of each node would make durable.
+  shrinks: Map<NodeId, List<Shrink>> = Map(),
+}
+
+// Fails with a BadLine if an operation couldn't have succeeded.
+pub fn history_of(start: Tree, entries: [Entry], rules: Rules) -> History {
+  var translator = Translator { rules, start, live: start }
+  for entry in entries {
+    translator.line = entry.line
+    translator.perform(entry.operation) catch e {
+      fail BadLine { line: entry.line, reason: e.reason }
+    }
+  }
+
+  translator.finish()
+}
+
+fn Translator.perform(edit self, operation: Operation) {
+  match operation {
+    :write(path, offset, bytes) => @write(@file_at(path), offset, bytes)
+    :append(path, bytes) => @write(@file_at(path), @size_of(@file_at(path)), bytes)
+    :truncate(path, size) => @truncate(@file_at(path), size)
+    :fsync(path) => @fsync(path)
+    :sync => for node in @unflushed.keys() { @flush(node) }
+    :commit(name) => @commit(name)
+    else => fail Mistake { reason: "names can't be changed yet" }
+  }
+}
+
+// Records a change that comes last in each of `queues`, and also needs `needs`.
+fn Translator.add_change(
+  edit self,
+  take edits: List<Edit>,
+  take queues: List<Queue>,
+  take needs: List<ChangeId> = [],
+) -> ChangeId {
+  id = @changes.size
+  if @rules.has(:in_order) { queues.push(:everything) }
+  needs.append(queues.filter_map(queue => @newest.get(queue)))
+  for queue in queues { @newest[queue] = id }
+  for each_edit in edits {
+    @live.apply(each_edit)
+    @unflushed.get_or_insert(each_edit.node(), []).push(id)
+  }
+
+  @changes.push(Change { line: @line, edits, needs })
+  id
+}
+
+fn Translator.fsync(edit self, path: [Text]) { @flush(@node_at(path)) }
+
+fn Translator.flush(edit self, node: NodeId) {
+  for id in @unflushed.swap_remove(node) else [] { @make_durable(id, @line) }
+}
+
+fn Translator.make_durable(edit self, id: ChangeId, from: Line) {
+  @changes[id].durable_from = min(@changes[id].durable_from, from)
+}
+
+fn Translator.commit(edit self, name: Str) {
+  if @commits.get(name) is some(line) {
+    fail Mistake { reason: "line {line} already has the commit {name}" }
+  }
+
+  @commits[name] = @line
+}
+
+// A durable change can't be there without what it needs, so that's durable too.
+fn Translator.spread_durability(edit self) {
+  for id in reverse 0..@changes.size {
+    for need in copy @changes[id].needs { @make_durable(need, @changes[id].durable_from) }
+  }
+}
+
+fn Translator.finish(take self) -> History {
+  @spread_durability()
+  commits = @commits.map((name, line) => Commit { line, name })
+  History { start: take @start, changes: take @changes, commits, last_line: @line }
+}
+
+fn Translator.node_at(self, path: [Text]) -> NodeId {
+  var node = tree.top
+  for depth, name in path {
+    if @live.nodes[node].body is not :folder(_) { fail mistake(path[..depth], "isn't a folder") }
+    node =
+      @live.find(Slot { folder: node, name }) else fail mistake(path[..depth + 1], "doesn't exist")
+  }
+
+  node
+}
+
+fn mistake(path: [Text], problem: Str) -> Mistake {
+  Mistake { reason: "{path_text(path)} {problem}" }
+}

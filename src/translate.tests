@@ -1,0 +1,64 @@
+import ./helpers { sketch }
+
+// Returns every state that a cut after the last line can leave, by trying every set of changes.
+fn states(lines: Str, rule_list: Str = "posix") -> Text {
+  history = helpers.history_of(lines, rule_list)
+  var found = Set<Text>()
+  for bits in 0..1 << history.changes.size {
+    wanted = List.filled_by(history.changes.size, id => ((bits >> id) & 1) == 1)
+    found.add(sketch(history.state_after(history.cut(history.last_line, wanted))))
+  }
+
+  found.keys().sorted().join(" | ")
+}
+
+fn refusal(lines: Str) -> Text {
+  _ = helpers.history_of(lines) catch BadLine(e) { return "{e.line}: {e.reason}" }
+  "accepted"
+}
+
+test "a write tears at sectors" {
+  expect states(`write f 0 "NEW"`) == "f=NEW | f=NEd | f=olW | f=old"
+  expect states(`write f 0 "NEW"`, "in-order") == "f=NEW | f=NEd | f=old"
+  expect states(`write f 0 "NEW"`, "atomic-write") == "f=NEW | f=old"
+}
+
+test "a sector never has a later write without an earlier one" {
+  expect states(`write f 0 "A"; write f 1 "B"`) == "f=ABd | f=Ald | f=old"
+}
+
+test "an append can leave zeros, unless appends are safe" {
+  expect states(`append f "AB"`)
+    == "f=old | f=oldA | f=oldAB | f=oldA_ | f=old_ | f=old_B | f=old__"
+  expect states(`append f "AB"`, "safe-append") == "f=old | f=oldA | f=oldAB"
+}
+
+test "a header can reach the disk without the size that it describes" {
+  expect states(`append f "A"; write f 2 "H"`, "safe-append") == "f=olH | f=olHA | f=old | f=oldA"
+}
+
+test "rewriting a file can leave it empty, but never mixed with the old one" {
+  expect states(`truncate f 0; append f "N"`, "safe-append") == "f= | f=N | f=old"
+}
+
+test "a write below a truncation doesn't wait for it" {
+  expect states(`truncate f 2; write f 0 "N"`) == "f=Nl | f=Nld | f=ol | f=old"
+}
+
+test "a flush makes earlier writes durable, and not later ones" {
+  flush = each("fsync f", "sync")
+  expect states("append f \"AB\"; {flush}; write f 0 \"N\"") == "f=NldAB | f=oldAB"
+}
+
+test "flushing the folder does nothing for a file's data" {
+  expect states(`write f 0 "N"; fsync .`) == "f=Nld | f=old"
+}
+
+test "a write or a commit that couldn't have happened is refused" {
+  expect refusal(`sync; append g "x"`) == "2: g doesn't exist"
+  expect refusal(`append f/g "x"`) == "1: f isn't a folder"
+  expect refusal("truncate . 0") == "1: . isn't a regular file"
+  expect refusal(`write f 1152921504606846975 "x"`) == "accepted"
+  expect refusal(`write f 1152921504606846976 "x"`) == "1: the file would have more than 2^60 bytes"
+  expect refusal("commit a; commit b; commit a") == "3: line 1 already has the commit a"
+}
