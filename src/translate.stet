@@ -1,14 +1,21 @@
 // Works out what a log's operations mean under the chosen rules: the changes that each is made of,
 // what each change needs, and when it becomes durable.
+import ./contents { Contents }
 import ./history { Change, ChangeId, Commit, History }
 import ./log { BadLine, Entry, Line, Mistake, Offset, Operation, path_text }
 import ./rules { Rules }
-import ./tree { Edit, NodeId, Slot, Tree }
+import ./tree { Edit, Node, NodeId, Slot, Tree }
 
-part translate_data
+part translate_data, translate_names
 
 // The changes in one queue reach the disk in the order that they were made.
-type Queue = sector(NodeId, Int) | size(NodeId) | everything
+type Queue =
+  | sector(NodeId, Int)
+  | size(NodeId)
+  | name(Slot)
+  | all_names
+  | folder_renames
+  | everything
 
 type Translator {
   rules: Rules,
@@ -37,13 +44,18 @@ pub fn history_of(start: Tree, entries: [Entry], rules: Rules) -> History {
 
 fn Translator.perform(edit self, operation: Operation) {
   match operation {
+    :create(path) => @create(path, Node { mode: file_mode, body: :file(Contents.new()) })
+    :mkdir(path) => @create(path, Node { mode: folder_mode, body: :folder(Map()) })
     :write(path, offset, bytes) => @write(@file_at(path), offset, bytes)
     :append(path, bytes) => @write(@file_at(path), @size_of(@file_at(path)), bytes)
     :truncate(path, size) => @truncate(@file_at(path), size)
+    :rename(from, to) => @rename(from, to)
+    :link(from, to) => @link(from, to)
+    :unlink(path) => @unlink(path)
+    :rmdir(path) => @rmdir(path)
     :fsync(path) => @fsync(path)
     :sync => for node in @unflushed.keys() { @flush(node) }
     :commit(name) => @commit(name)
-    else => fail Mistake { reason: "names can't be changed yet" }
   }
 }
 
@@ -67,7 +79,12 @@ fn Translator.add_change(
   id
 }
 
-fn Translator.fsync(edit self, path: [Text]) { @flush(@node_at(path)) }
+fn Translator.fsync(edit self, path: [Text]) {
+  @flush(@node_at(path))
+  if @rules.has(:fsync_keeps_name) {
+    for id in @changes_along(path) { @make_durable(id, @line) }
+  }
+}
 
 fn Translator.flush(edit self, node: NodeId) {
   for id in @unflushed.swap_remove(node) else [] { @make_durable(id, @line) }
@@ -101,7 +118,7 @@ fn Translator.finish(take self) -> History {
 fn Translator.node_at(self, path: [Text]) -> NodeId {
   var node = tree.top
   for depth, name in path {
-    if @live.nodes[node].body is not :folder(_) { fail mistake(path[..depth], "isn't a folder") }
+    if not @is_folder(node) { fail mistake(path[..depth], "isn't a folder") }
     node =
       @live.find(Slot { folder: node, name }) else fail mistake(path[..depth + 1], "doesn't exist")
   }

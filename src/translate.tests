@@ -62,3 +62,64 @@ test "a write or a commit that couldn't have happened is refused" {
   expect refusal(`write f 1152921504606846976 "x"`) == "1: the file would have more than 2^60 bytes"
   expect refusal("commit a; commit b; commit a") == "3: line 1 already has the commit a"
 }
+
+test "a flushed file can vanish until its folder is flushed" {
+  lines = `create g; append g "x"; fsync g`
+  expect states(lines) == "f=old | f=old g=x"
+  expect states("{lines}; fsync .") == "f=old g=x"
+  expect states(lines, "fsync-keeps-name") == "f=old g=x"
+}
+
+test "a flushed folder can vanish until its parent is flushed" {
+  lines = "mkdir d; create d/g; rename d/g d/h; fsync d"
+  expect states(lines) == "d/ f=old d/h= | f=old"
+  expect states(lines, "ordered-names") == "d/ f=old d/h="
+  expect states(lines, "fsync-keeps-name") == "d/ f=old d/h="
+}
+
+test "a rename can replace a file before the new data is there" {
+  lines = `create t; append t "N"; rename t f; fsync .`
+  expect states(lines) == "f= | f=N | f=_"
+  expect states(lines, "posix,data-before-rename") == "f=N"
+}
+
+test "a rename leaves one name only if renames are atomic" {
+  expect states("rename f g") == "f=old | g=old"
+  expect states("rename f g", "weakest") == " | f=old | f=old g->f | g=old"
+}
+
+test "a write follows its file through renames and links" {
+  expect states(`rename f g; write g 0 "N"; fsync g`) == "f=Nld | g=Nld"
+  expect states(`link f g; write g 0 "N"; fsync f`) == "f=Nld | f=Nld g->f"
+  expect states("link f g; sync; rename f g") == "f=old g->f"
+}
+
+test "names can reach the disk out of order" {
+  expect states("link f g; unlink f") == " | f=old | f=old g->f | g=old"
+  expect states("link f g; unlink f", "ordered-names") == "f=old | f=old g->f | g=old"
+}
+
+test "atomic renames never lose a durable file" {
+  lines = each(
+    "mkdir d; rename f d/f",
+    "mkdir d; rename f d/f; sync; rename d/f f; rmdir d",
+    "mkdir d; mkdir e; rename f d/f; sync; rename d/f f; rename e d",
+    "mkdir a; mkdir a/b; rename f a/f; sync; rename a/b b; rename a b/a",
+  )
+
+  expect states(lines).split_text(" | ").all(state => state.count("=old") == 1)
+}
+
+test "a change of names that couldn't have happened is refused" {
+  expect refusal("create f") == "1: f already exists"
+  expect refusal("mkdir f/d") == "1: f isn't a folder"
+  expect refusal("create d/f") == "1: d doesn't exist"
+  expect refusal("rmdir .") == "1: . is the top folder, which has no name to change"
+  expect refusal("rmdir f") == "1: f isn't a folder"
+  expect refusal("mkdir d; create d/g; rmdir d") == "3: d isn't empty"
+  expect refusal("mkdir d; unlink d") == "2: d is a folder"
+  expect refusal("mkdir d; link d e") == "2: d is a folder"
+  expect refusal("mkdir d; rename f d") == "2: d is a folder"
+  expect refusal("mkdir d; rename d f") == "2: f isn't a folder"
+  expect refusal("mkdir d; rename d d/e") == "2: d can't be moved into itself"
+}
