@@ -86,3 +86,9 @@ test "a short search reaches all parts of a long log, and loses things there" {
   expect cuts.any(cut => cut.moment / 100 == tenth and history.lost(cut).is_empty())
   expect cuts.any(cut => cut.moment / 100 == tenth and not history.lost(cut).is_empty())
 }
+
+test "a file that's gone for good doesn't multiply the later cuts" {
+  history = helpers.history_of(`write f 0 "x" * 12; unlink f; fsync .; create g`)
+  var search = Search(history)
+  expect search.next_cuts(history, 10_000).count(cut => cut.moment == 4) == 1
+}

@@ -27,6 +27,7 @@ type Translator {
   newest: Map<Queue, ChangeId> = Map(),
   unflushed: Map<NodeId, List<ChangeId>> = Map(),  // What a flush of each node would make durable.
   shrinks: Map<NodeId, List<Shrink>> = Map(),
+  removals: Map<NodeId, List<ChangeId>> = Map(),  // The changes that took a name from each node.
 }
 
 // Fails with a BadLine if an operation couldn't have succeeded.
@@ -71,6 +72,10 @@ fn Translator.add_change(
   needs.append(queues.filter_map(queue => @newest.get(queue)))
   for queue in queues { @newest[queue] = id }
   for each_edit in edits {
+    if each_edit is :bind(slot, _) | :unbind(slot) and @live.find(slot) is some(unnamed) {
+      @removals.get_or_insert(unnamed, []).push(id)
+    }
+
     @live.apply(each_edit)
     @unflushed.get_or_insert(each_edit.node(), []).push(id)
   }
@@ -109,8 +114,21 @@ fn Translator.spread_durability(edit self) {
   }
 }
 
+// Once all of a file's names are durably gone, no state shows what became of its data. Counting
+// that as durable spares the search every way of losing it, which would multiply all the later
+// cuts.
+fn Translator.settle_removed_files(edit self) {
+  named = Set.of(@live.items().map(item => item.node))
+  for node, removals in copy @removals {
+    if named.has(node) or @is_folder(node) { continue }
+    gone_from = removals.map(id => @changes[id].durable_from).max() else panic("it lost a name")
+    for id in @unflushed_in(node) { @make_durable(id, gone_from) }
+  }
+}
+
 fn Translator.finish(take self) -> History {
   @spread_durability()
+  @settle_removed_files()
   commits = @commits.map((name, line) => Commit { line, name })
   History { start: take @start, changes: take @changes, commits, last_line: @line }
 }

@@ -123,3 +123,8 @@ test "a change of names that couldn't have happened is refused" {
   expect refusal("mkdir d; rename d f") == "2: f isn't a folder"
   expect refusal("mkdir d; rename d d/e") == "2: d can't be moved into itself"
 }
+
+test "a removed file's data is in doubt while any of its names may come back" {
+  lines = `mkdir d; link f d/g; sync; write f 0 "N"; unlink f; unlink d/g; fsync .`
+  expect states(lines) == "d/ | d/ d/g=Nld | d/ d/g=old"
+}
