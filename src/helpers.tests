@@ -1,7 +1,9 @@
 // Helpers that several modules' tests share.
 import codec
+import grants
 import ./contents { Contents }
 import ./history { History }
+import ./holes { Holes, Span }
 import ./log
 import ./rules
 import ./translate
@@ -49,4 +51,13 @@ pub fn visible(bytes: [u8]) -> Text { codec.escape_bytes(bytes).replace(`\x00`, 
 pub fn history_of(lines: Str, rule_list: Str = "posix") -> History {
   entries = log.parse(lines.replace(";", "\n"))
   translate.history_of(tree_of([("f", "old")]), entries, rules.parse(rule_list, 2))
+}
+
+// A fake disk's files have no holes.
+pub data NoHoles {}
+
+pub NoHoles is Holes {
+  fn data_spans(self, _folder: grants.Readable, _path: [u8]) -> List<Span> {
+    [Span { start: 0, end: 1 << 40 }]
+  }
 }

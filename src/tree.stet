@@ -5,7 +5,7 @@ import ./contents { Contents }
 import ./log { Offset }
 
 pub type NodeId = Size
-pub type Mode = Int where 0 <= it <= 0o7777
+pub type Mode = Int where 0 <= it <= 0o777
 pub type Body = file(Contents) | folder(Map<Text, NodeId>) | symlink(Text)
 pub data Node { mode: Mode, body: Body }
 
