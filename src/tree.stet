@@ -70,6 +70,10 @@ pub fn Tree.names_in(self, folder: NodeId) -> edit Map<Text, NodeId> {
   panic("the node is a folder")
 }
 
+pub fn Tree.largest_file(self) -> Offset {
+  @nodes.map(node => if node.body is :file(contents) { contents.size } else { 0 }).max() else 0
+}
+
 // Lists what can be reached from the top, with each folder before what it holds. The order doesn't
 // depend on how the tree came about.
 pub fn Tree.items(self) -> List<Item> {

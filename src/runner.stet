@@ -1,0 +1,161 @@
+// Builds a state in a scratch folder, and runs the user's commands on it.
+import exec { ResourceLimit }
+import file_details
+import io
+import system
+import tasks
+import unix { Resource }
+import ./findings { Findings }
+import ./folders
+import ./history { Commit }
+import ./tree { Tree }
+import ./verdict { Ending, Fault, Run }
+
+const max_output_bytes = 2000  // What's kept from the end of each stream.
+const straggler_grace = 1s     // How long a command's children may outlive it.
+
+// Unless the user says otherwise, a file may be this much larger than the state's largest.
+const default_growth = 1 << 30
+
+// These apply to each command. All but the timeout and `processes` are for each of its processes.
+pub data Limits {
+  timeout: Duration = 10s,
+  memory_bytes: Int = 2 << 30,
+  open_files: Int = 1024,
+  file_bytes: Int? = none,
+  cpu_seconds: Int? = none,
+  processes: Int? = none,
+}
+
+// `recover` and `check` are lines for the shell.
+pub data Commands { recover: Text, check: Text, limits: Limits }
+
+// `output` is the end of what the commands printed, kept only if there's a fault.
+pub data Outcome { fault: Fault?, output: Text = "" }
+
+// The explorer's own trouble, which says nothing about the state.
+pub data CannotRun { reason: Text }
+
+// Works in a new folder at `place`, an absolute path, and removes it. Returns none if canceled.
+pub fn test_state(state: Tree, commits: [Commit], commands: Commands, place: Path) -> Outcome? {
+  outcome = build_and_run(state, commits, commands, place) catch e {
+    as_cleanup(() => remove(place))
+    if tasks.is_canceled() { return none }
+    fail e
+  }
+
+  // A command that a cancel cut short may look as if it had failed.
+  is_canceled = tasks.is_canceled()
+  as_cleanup(() => remove(place))
+  if is_canceled { none } else { outcome }
+}
+
+fn build_and_run(state: Tree, commits: [Commit], commands: Commands, place: Path) -> Outcome {
+  io.make_folders("{place}/state", durable: false)
+  io.make_folders("{place}/tmp", durable: false)
+  folders.build(state, io.Folder.open_to_edit("{place}/state"))
+  start = start_in(place, resource_limits(commands.limits, state))
+
+  recovery = run(commands.recover, start, commands.limits.timeout, place, _ => {})
+  if not recovery.is_ok() {
+    return Outcome { fault: :broke(:recovery, recovery.ending), output: recovery.output }
+  }
+
+  if io.stat("{place}/state")?.kind != :folder {
+    return Outcome { fault: :broke(:recovery, :removed_folder), output: recovery.output }
+  }
+
+  var findings = Findings(commits)
+  check = run(commands.check, start, commands.limits.timeout, place, chunk => findings.add(chunk))
+  fault = verdict.judge(recovery.ending, check.ending, commits, findings.finish())
+  Outcome { fault, output: if fault is none { "" } else { recovery.output + check.output } }
+}
+
+fn resource_limits(limits: Limits, state: Tree) -> List<ResourceLimit> {
+  var list: List<ResourceLimit> = [
+    at_most(:core, 0),
+    at_most(:heap, limits.memory_bytes),
+    at_most(:files, limits.open_files),
+    at_most(:file_size, limits.file_bytes else (state.largest_file() + default_growth)),
+  ]
+
+  if limits.processes is some(count) { list.push(at_most(:processes, count)) }
+  if limits.cpu_seconds is some(seconds) {
+    // The soft limit sends SIGXCPU, which tells the user more than the hard limit's SIGKILL.
+    list.push(ResourceLimit { resource: :cpu, soft: seconds, hard: seconds + 1 })
+  }
+
+  list
+}
+
+fn at_most(resource: Resource, amount: Int) -> ResourceLimit {
+  ResourceLimit { resource, soft: amount, hard: amount }
+}
+
+fn start_in(place: Path, take limits: List<ResourceLimit>) -> exec.Start {
+  exec.Start {
+    folder: "{place}/state",
+    // A tree also holds the children that leave the group or the session, as daemons do.
+    group: :tree(straggler_grace),
+    limits,
+    settings: [
+      exec.any_env("STATE", "{place.display()}/state"),
+      exec.any_env("TMPDIR", "{place.display()}/tmp"),
+      exec.any_env("ORIGIN", io.real_path(".")),
+    ],
+  }
+}
+
+fn run(line: Str, start: exec.Start, timeout: Duration, place: Path, on_output: fn([u8])) -> Run {
+  var printed = List<u8>()
+  stop = exec.StopOptions { signal: :kill, grace: 0s, error_bytes: max_output_bytes }
+  result = exec.run_streaming(
+    exec.any_shell("/bin/sh", line),
+    start,
+    timeout,
+    stop: stop,
+    chunk => {
+      on_output(chunk)
+      printed = concat([printed, chunk.last_items(max_output_bytes)]).last_items(max_output_bytes)
+    },
+  ) catch e {
+    e.result
+  }
+
+  // The folder's name differs for each state, and would make equal failures look different.
+  output = (whole_lines(printed) + whole_lines(result.error))
+    .replace("{place.display()}/state", "$STATE")
+    .replace("{place.display()}/tmp", "$TMPDIR")
+  Run { ending: ending_of(result), output }
+}
+
+fn whole_lines(bytes: [u8]) -> Text {
+  text = bytes.utf8_lossy()
+  if text.is_empty() or text.ends_with("\n") { text } else { "{text}\n" }
+}
+
+fn ending_of(result: exec.RunResult) -> Ending {
+  match result.status {
+    :exited(0) if not result.complete => :left_processes
+    :exited(code) => :exited(code)
+    :killed(signal) => :killed(signal)
+    :timed_out | :needs_terminal => :hung
+    :failed(cause) => fail CannotRun { reason: "{cause}" }
+    :not_runnable | :too_large | :canceled => fail CannotRun { reason: "{result.status}" }
+  }
+}
+
+// A state's folders may be read-only, or a recovery may have made them so.
+fn remove(place: Path) {
+  io.remove_tree(place, durable: false) catch io.Error { reason: :denied, .. } {
+    open_up(io.Folder.open_to_edit(place))
+    io.remove_tree(place, durable: false)
+  }
+}
+
+fn open_up(top: io.Folder) {
+  _ = top.walk(enter: below => {
+    file_details.set_metadata(top, below, mode: 0o700)
+    true
+  })
+}
