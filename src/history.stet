@@ -109,6 +109,13 @@ pub fn History.lost(self, cut: Cut) -> List<ChangeId> {
   lost
 }
 
+// Returns the lines that were lost, in whole or in part.
+pub fn History.lost_lines(self, cut: Cut) -> List<Line> {
+  var lines = @lost(cut).map(id => @changes[id].line)
+  lines.dedup()
+  lines
+}
+
 pub fn History.state_after(self, cut: Cut) -> Tree {
   require @allows(cut.moment, cut.kept)
 

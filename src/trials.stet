@@ -1,0 +1,103 @@
+// Tests each distinct state once, however many cuts leave it, and remembers which ones failed.
+import tasks
+import ./cases { Case }
+import ./history { Cut, History }
+import ./log { Line }
+import ./runner { Outcome }
+import ./tree { Fingerprint, Tree }
+import ./verdict { Fault }
+
+pub type Jobs = Int where 1 <= it
+
+pub data Budget { jobs: Jobs, max_cuts: Size, max_time: Duration = forever }
+
+// Why work stopped before it was done.
+pub type Stop = out_of_cuts | out_of_time | interrupted
+
+// Of two ways to fail, the one with the smaller cost is easier to debug.
+pub data Cost { lost_operations: Size, lost_changes: Size, moment: Line }
+
+pub Cost is Ordered
+
+pub data Failure { state: Fingerprint, case: Case, cost: Cost, fault: Fault, output: Text }
+
+pub type Result = untested | passed | failed(Failure)
+
+pub type Trials {
+  budget: Budget,
+  cuts_left: Size,
+  began: MonotonicTime,
+  outcomes: Map<Fingerprint, Outcome> = Map(),
+  pub readonly cuts_tested: Size = 0,
+  // For each state that failed, the cheapest failure that has been seen to leave it.
+  pub readonly failures: Map<Fingerprint, Failure> = Map(),
+}
+
+pub fn Trials.new(budget: Budget) -> Trials {
+  Trials { budget, cuts_left: budget.max_cuts, began: Clock.monotonic() }
+}
+
+pub fn Trials.states_tested(self) -> Size { @outcomes.size }
+
+pub fn Trials.stop(self) -> Stop? {
+  if @cuts_left == 0 { @halt() else :out_of_cuts } else { @halt() }
+}
+
+// Whether even the cuts that are within the budget have to be left.
+fn Trials.halt(self) -> Stop? {
+  if not tasks.yield_now() { return :interrupted }
+  if Clock.monotonic() - @began >= @budget.max_time { :out_of_time } else { none }
+}
+
+// Returns a result for each cut. `test` gets a state, and a number that no other call gets while it
+// runs. It returns none if it was canceled.
+pub fn Trials.test_all<E>(
+  edit self,
+  history: History,
+  cuts: [Cut],
+  test: concurrent fn(Tree, Int) -> Outcome? fails E,
+) -> List<Result> fails E {
+  var states = List<Fingerprint>(), new_states = Map<Fingerprint, Size>()
+  for i, cut in cuts {
+    if @stop() is not none { break }
+    @cuts_left -= 1
+    state = history.state_after(cut).fingerprint()
+    states.push(state)
+    if not @outcomes.has(state) { new_states[state] = i }
+  }
+
+  // Only the states that are being tested are in memory, so each is worked out a second time.
+  chosen = new_states.values()
+  outcomes = tasks.map(chosen, max_tasks: @budget.jobs, i => {
+    if @halt() is none { test(history.state_after(cuts[i]), i) } else { none }
+  })
+
+  for n, i in chosen {
+    if outcomes[n] is some(outcome) { @outcomes[states[i]] = outcome }
+  }
+
+  var results = List<Result>()
+  for i, state in states { results.push(@record(history, cuts[i], state)) }
+  results.grow_to(cuts.size, :untested)
+  results
+}
+
+fn Trials.record(edit self, history: History, cut: Cut, state: Fingerprint) -> Result {
+  outcome = @outcomes.get(state) else return :untested
+  @cuts_tested += 1
+  fault = outcome.fault else return :passed
+  failing = verdict.first_failure(history, cut, fault) else return :passed
+  case = cases.case_of(history, failing)
+  failure = Failure { state, case, cost: cost_of(history, failing), fault, output: outcome.output }
+  edit cheapest = @failures.get_or_insert(state, failure)
+  if failure.cost < cheapest.cost { cheapest = failure }
+  :failed(failure)
+}
+
+fn cost_of(history: History, cut: Cut) -> Cost {
+  Cost {
+    lost_operations: history.lost_lines(cut).size,
+    lost_changes: history.lost(cut).size,
+    moment: cut.moment,
+  }
+}
