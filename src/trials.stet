@@ -21,6 +21,10 @@ pub Cost is Ordered
 
 pub data Failure { state: Fingerprint, case: Case, cost: Cost, fault: Fault, output: Text }
 
+pub fn Failure.cut(self, history: History) -> Cut {
+  @case.cut(history) catch _ { panic("the case was made from a cut of this history") }
+}
+
 pub type Result = untested | passed | failed(Failure)
 
 pub type Trials {
