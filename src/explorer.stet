@@ -1,5 +1,8 @@
-// Tests the cuts that the search gives, until it has no more or the budget runs out.
+// Tests the cuts that the search gives, until it has no more or the budget runs out, and then
+// groups what failed.
+import ./groups { Group }
 import ./history { Cut, History }
+import ./log { Entry }
 import ./runner { Outcome }
 import ./search { Gap, Search }
 import ./tree { Tree }
@@ -10,21 +13,22 @@ const batch_size = 1024
 
 pub type Coverage = complete | partial(Stop, List<Gap>)
 
-pub data Exploration { cuts: Size, states: Size, failed_states: Size, coverage: Coverage }
+pub data Exploration { cuts: Size, states: Size, groups: List<Group>, coverage: Coverage }
 
 pub fn explore<E>(
   history: History,
+  entries: [Entry],
   budget: Budget,
   test: concurrent fn(Tree, Int) -> Outcome? fails E,
 ) -> Exploration fails E {
   var tried = Trials(budget)
   coverage = test_cuts(history, edit tried, test)
-  Exploration {
-    cuts: tried.cuts_tested,
-    states: tried.states_tested(),
-    failed_states: tried.failures.size,
-    coverage,
-  }
+  cuts = tried.cuts_tested
+
+  // A search that used the whole budget would leave nothing for shrinking.
+  tried.renew_budget()
+  found = groups.group_failures(history, entries, edit tried, coverage is :complete, test)
+  Exploration { cuts, states: tried.states_tested(), groups: found, coverage }
 }
 
 fn test_cuts<E>(

@@ -204,3 +204,26 @@ pub fn path_text(path: [Text]) -> Text {
   is_plain = bytes.all(byte => byte is '!'..='~' and byte is not '"' | '#')
   if is_plain { bytes.utf8_lossy() } else { quoted(bytes) }
 }
+
+// Says what the operation does, and to which names.
+pub fn Operation.kind(self) -> Text {
+  match self {
+    :create(path) => "create {path_text(path)}"
+    :mkdir(path) => "mkdir {path_text(path)}"
+    :write(path, _, _) => "write {path_text(path)}"
+    :append(path, _) => "append {path_text(path)}"
+    :truncate(path, _) => "truncate {path_text(path)}"
+    :rename(from, to) => "rename {path_text(from)} {path_text(to)}"
+    :link(from, to) => "link {path_text(from)} {path_text(to)}"
+    :unlink(path) => "unlink {path_text(path)}"
+    :rmdir(path) => "rmdir {path_text(path)}"
+    :fsync(path) => "fsync {path_text(path)}"
+    :sync => "sync"
+    :commit(name) => "commit {name}"
+  }
+}
+
+// Takes a line that has an operation.
+pub fn operation_at(entries: [Entry], line: Line) -> read Operation {
+  entries[entries.partition_point(entry => entry.line < line)].operation
+}

@@ -41,6 +41,12 @@ pub fn Trials.new(budget: Budget) -> Trials {
   Trials { budget, cuts_left: budget.max_cuts, began: Clock.monotonic() }
 }
 
+// Starts the budget over, and keeps what's known.
+pub fn Trials.renew_budget(edit self) {
+  @cuts_left = @budget.max_cuts
+  @began = Clock.monotonic()
+}
+
 pub fn Trials.states_tested(self) -> Size { @outcomes.size }
 
 pub fn Trials.stop(self) -> Stop? {

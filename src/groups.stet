@@ -1,0 +1,72 @@
+// Sorts failures into groups that probably come from one bug each.
+//
+// A group has a symptom, and a cause: the kinds of operation that its smallest failure loses. Any
+// failure with that symptom that loses those kinds belongs to it, whatever else it loses.
+import ./history { History }
+import ./log { Entry }
+import ./runner { Outcome }
+import ./shrink { Shrunk }
+import ./symptoms { symptom_of }
+import ./tree { Fingerprint, Tree }
+import ./trials { Failure, Trials }
+
+// How small an example is known to be.
+// - `fewest`: no cut in the group loses fewer operations.
+// - `irreducible`: it needs each of its losses, though an unexplored cut may lose fewer.
+// - `unfinished`: the budget ended while it was being shrunk.
+pub type Smallness = fewest | irreducible | unfinished
+
+pub data Group { example: Failure, smallness: Smallness, cause: Set<Text>, states: Size }
+
+// Every state that has failed is counted in one group, including those that shrinking comes across.
+// If every cut was tested there's nothing to shrink, since the cheapest failure is already known.
+pub fn group_failures<E>(
+  history: History,
+  entries: [Entry],
+  edit tried: Trials,
+  is_complete: Bool,
+  test: concurrent fn(Tree, Int) -> Outcome? fails E,
+) -> List<Group> fails E {
+  var groups = List<Group>(), counted = Set<Fingerprint>()
+  while counted.size < tried.failures.size {
+    pending = tried.failures.values().filter(failure => not counted.has(failure.state))
+    for failure in pending.sorted_by(each_failure => each_failure.cost) {
+      counted.add(failure.state)
+      var found =
+        group_of(history, entries, failure, if is_complete { :fewest } else { :unfinished })
+      known = groups.first_where(group => group.explains(found))
+      is_new_example = known.map(group => found.is_smaller(group)) else true
+      if is_new_example and not is_complete {
+        Shrunk { failure: smallest, is_finished } =
+          shrink.shrink(history, failure, edit tried, test)
+        found =
+          group_of(history, entries, smallest, if is_finished { :irreducible } else { :unfinished })
+      }
+
+      merge(edit groups, found)
+    }
+  }
+
+  groups.sorted_by(group => group.example.cost)
+}
+
+fn group_of(history: History, entries: [Entry], example: Failure, smallness: Smallness) -> Group {
+  kinds = history.lost_lines(example.cut(history)).map(line => {
+    symptoms.without_numbers(log.operation_at(entries, line).kind())
+  })
+
+  Group { example, smallness, cause: Set.of(kinds), states: 1 }
+}
+
+fn Group.explains(self, other: Group) -> Bool {
+  other.cause.has_all(@cause) and symptom_of(@example) == symptom_of(other.example)
+}
+
+fn Group.is_smaller(self, other: Group) -> Bool { @example.cost < other.example.cost }
+
+fn merge(edit groups: List<Group>, take found: Group) {
+  edit group = groups.first_where(known => known.explains(found)) else return groups.push(found)
+  states = group.states + found.states
+  if found.is_smaller(group) { group = found }
+  group.states = states
+}
