@@ -1,0 +1,59 @@
+import ./helpers
+import ./history { Commit }
+import ./trials { Cost, Failure }
+
+const lines = `create g; write f 0 "ABCDEFGH"; fsync g; rename g h; commit one; create i`
+
+fn example() -> History { helpers.history_of(lines, "weakest") }
+
+fn report_of(case: Str, fault: Fault, output: Str = "") -> Text {
+  cost = Cost { lost_operations: 0, lost_changes: 0, moment: 0 }
+  failure = Failure { state: [0; 32], case: cases.parse(case), cost, fault, output }
+  group = Group { example: failure, smallness: :fewest, cause: Set(), states: 3 }
+  found = Exploration { cuts: 1200, states: 40, groups: [group], coverage: :complete }
+  text(example(), log.parse(lines.replace(";", "\n")), found, "powercut rebuild s log")
+}
+
+test "a failure says what was lost, and how to rebuild it" {
+  expected = """
+    Failure 1: commit one is lost, though it was acknowledged at line 5 (3 states like this)
+      Power is cut after line 5: commit one
+      2 lost operations, the fewest possible:
+        line 2: write f (only bytes 0-3, 6-7 and the new size)
+        line 4: rename g h (only the new name)
+      | recovered
+      Rebuild: powercut rebuild s log 5:2.1-2,2.6-7,4.1 failure-1
+
+    Tested 40 distinct states from 1,200 cuts: 3 failed.
+    Complete: every possible state was tested.
+
+    """
+
+  lost = Fault.lost(Commit { line: 5, name: "one" })
+  expect report_of("5:2.1-2,2.6-7,4.1", lost, "recovered\n") == expected
+}
+
+test "a failure can need no loss at all" {
+  expect report_of("0", :broke(:check, :killed(11))).starts_with(
+    "Failure 1: the check was killed by SIGSEGV (3 states like this)\n"
+      + "  Power is cut before the first operation\n  Nothing is lost\n"
+  )
+}
+
+test "a command's output can't control the terminal" {
+  expect not report_of("0", :broke(:recovery, :hung), "\u{1b}[2Jgone").contains("\u{1b}")
+}
+
+test "an incomplete search says what's left" {
+  gaps = [(1, 0), (2, 3), (4, 3), (6, 0)].map(((line, skips)) => Gap { line, skips })
+  expect coverage_text(example(), :partial(:out_of_time, gaps)).lines() == [
+    "INCOMPLETE: the search reached --max-time. Unexplored, by the line of a cut's newest surviving change:",
+    "  lines 1, 6: cuts of any kind, even those that skip no earlier change",
+    "  lines 2-4: cuts that skip 3 or more earlier changes (those that skip fewer were all tested)",
+  ]
+}
+
+test "a long list of ranges still says where the rest are" {
+  expect spans_text(List.filled_by(30, i => (10 * i, 10 * i + 1)))
+    .ends_with("190-191 and 10 more ranges in 200-291")
+}
