@@ -34,8 +34,8 @@ pub fn group_failures<E>(
       counted.add(failure.state)
       var found =
         group_of(history, entries, failure, if is_complete { :fewest } else { :unfinished })
-      known = groups.first_where(group => group.explains(found))
-      is_new_example = known.map(group => found.is_smaller(group)) else true
+      known = groups.find_where(group => group.explains(found))
+      is_new_example = known.map(position => found.is_smaller(groups[position])) else true
       if is_new_example and not is_complete {
         Shrunk { failure: smallest, is_finished } =
           shrink.shrink(history, failure, edit tried, test)

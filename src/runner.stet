@@ -19,9 +19,9 @@ const default_growth = 1 << 30
 
 // These apply to each command. All but the timeout and `processes` are for each of its processes.
 pub data Limits {
-  timeout: Duration = 10s,
-  memory_bytes: Int = 2 << 30,
-  open_files: Int = 1024,
+  timeout: Duration,
+  memory_bytes: Int,
+  open_files: Int,
   file_bytes: Int? = none,
   cpu_seconds: Int? = none,
   processes: Int? = none,
@@ -36,7 +36,7 @@ pub data Outcome { fault: Fault?, output: Text = "" }
 // The explorer's own trouble, which says nothing about the state.
 pub data CannotRun { reason: Text }
 
-// Works in a new folder at `place`, an absolute path, and removes it. Returns none if canceled.
+// Works in a new folder at `place`, and removes it. Returns none if canceled.
 pub fn test_state(state: Tree, commits: [Commit], commands: Commands, place: Path) -> Outcome? {
   outcome = build_and_run(state, commits, commands, place) catch e {
     as_cleanup(() => remove(place))
@@ -61,7 +61,7 @@ fn build_and_run(state: Tree, commits: [Commit], commands: Commands, place: Path
     return Outcome { fault: :broke(:recovery, recovery.ending), output: recovery.output }
   }
 
-  if io.stat("{place}/state")?.kind != :folder {
+  if io.stat_no_follow("{place}/state")?.kind != :folder {
     return Outcome { fault: :broke(:recovery, :removed_folder), output: recovery.output }
   }
 
@@ -93,20 +93,22 @@ fn at_most(resource: Resource, amount: Int) -> ResourceLimit {
 }
 
 fn start_in(place: Path, take limits: List<ResourceLimit>) -> exec.Start {
+  folder: Path = "{place}/state"
   exec.Start {
-    folder: "{place}/state",
+    folder: folder.any_links(),  // It holds only the user's own files.
     // A tree also holds the children that leave the group or the session, as daemons do.
     group: :tree(straggler_grace),
     limits,
     settings: [
-      exec.any_env("STATE", "{place.display()}/state"),
-      exec.any_env("TMPDIR", "{place.display()}/tmp"),
+      exec.any_env("STATE", io.real_path(folder)),
+      exec.any_env("TMPDIR", io.real_path("{place}/tmp")),
       exec.any_env("ORIGIN", io.real_path(".")),
     ],
   }
 }
 
 fn run(line: Str, start: exec.Start, timeout: Duration, place: Path, on_output: fn([u8])) -> Run {
+  real_place = io.real_path(place)
   var printed = List<u8>()
   stop = exec.StopOptions { signal: :kill, grace: 0s, error_bytes: max_output_bytes }
   result = exec.run_streaming(
@@ -124,8 +126,8 @@ fn run(line: Str, start: exec.Start, timeout: Duration, place: Path, on_output: 
 
   // The folder's name differs for each state, and would make equal failures look different.
   output = (whole_lines(printed) + whole_lines(result.error))
-    .replace("{place.display()}/state", "$STATE")
-    .replace("{place.display()}/tmp", "$TMPDIR")
+    .replace("{real_place}/state", "$STATE")
+    .replace("{real_place}/tmp", "$TMPDIR")
   Run { ending: ending_of(result), output }
 }
 

@@ -10,7 +10,8 @@ const saved = Commit { line: 2, name: "saved" }
 fn outcome_of(recover: Script, check: Script) -> Outcome? {
   Exec.register("/bin/sh", recover, ["recover"])
   Exec.register("/bin/sh", check, ["check"])
-  commands = Commands { recover: "recover", check: "check", limits: Limits {} }
+  limits = Limits { timeout: 10s, memory_bytes: 1 << 30, open_files: 64 }
+  commands = Commands { recover: "recover", check: "check", limits }
   outcome = test_state(tree_of([("f", "x")]), [saved], commands, "/scratch/1")
   expect not io.exists("/scratch/1")
   outcome
