@@ -28,12 +28,15 @@ type Branch {
 type Stage = most | least | between
 
 pub fn Search.new(history: History) -> Search {
-  // Going by the highest power of two that divides it spreads a short search over the whole log.
   ends = List.filled_by(history.changes.size + 1, end => end)
   var waiting = Deque<Branch>()
-  for end in ends.sorted_by(end => -u64(end).trailing_zeros()) { waiting.push_back(Branch { end }) }
+  for end in ends.sorted_by(end => scattered(end)) { waiting.push_back(Branch { end }) }
   Search { waiting }
 }
+
+// Steps of the golden ratio spread a short search over the whole log. Unlike halving, they don't
+// land on the same step of a store's routine every time.
+fn scattered(position: Size) -> u64 { u64(position) *% 0x9e37_79b9_7f4a_7c15 }
 
 // Returns none once every cut has been given.
 pub fn Search.next(edit self, history: History) -> Cut? {

@@ -92,3 +92,10 @@ test "a file that's gone for good doesn't multiply the later cuts" {
   var search = Search(history)
   expect search.next_cuts(history, 10_000).count(cut => cut.moment == 4) == 1
 }
+
+test "a short search doesn't fall in step with a log that repeats itself" {
+  history = helpers.history_of(List.filled_by(1000, i => "create g{i}").join(";"))
+  var search = Search(history)
+  period = each(2..=8)
+  expect Set.of(search.next_cuts(history, 60).map(cut => cut.moment % period)).size == period
+}
