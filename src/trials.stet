@@ -1,4 +1,5 @@
 // Tests each distinct state once, however many cuts leave it, and remembers which ones failed.
+import cores
 import tasks
 import ./cases { Case }
 import ./history { Cut, History }
@@ -67,29 +68,51 @@ pub fn Trials.test_all<E>(
   cuts: [Cut],
   test: concurrent fn(Tree, Int) -> Outcome? fails E,
 ) -> List<Result> fails E {
-  var states = List<Fingerprint>(), new_states = Map<Fingerprint, Size>()
-  for i, cut in cuts {
-    if @stop() is not none { break }
-    @cuts_left -= 1
-    state = history.state_after(cut).fingerprint()
-    states.push(state)
-    if not @outcomes.has(state) { new_states[state] = i }
+  count = min(cuts.size, @cuts_left)
+  @cuts_left -= count
+  visits = with Batch = Claims {} {
+    tasks.map_index(count, max_tasks: @budget.jobs, i => @visit(history, cuts[i], i, test))
   }
 
-  // Only the states that are being tested are in memory, so each is worked out a second time.
-  chosen = new_states.values()
-  outcomes = tasks.map(chosen, max_tasks: @budget.jobs, i => {
-    if @halt() is none { test(history.state_after(cuts[i]), i) } else { none }
+  for visit in visits {
+    if visit is some((state, some(outcome))) { @outcomes[state] = outcome }
+  }
+
+  var results = List.filled(cuts.size, Result.untested)
+  for i, visit in visits {
+    if visit is some((state, _)) { results[i] = @record(history, cuts[i], state) }
+  }
+
+  results
+}
+
+// The states that the tasks of one batch have taken on.
+type Claims { taken: Set<Fingerprint> = Set() }
+
+shared port Batch = Claims { take_on }
+
+// Returns false if another task already has.
+fn Claims.take_on(edit self, state: Fingerprint) -> Bool { @taken.add(state) }
+
+// Returns which state the cut leaves, with its outcome if this call was the one to test it.
+fn Trials.visit<E>(
+  self,
+  history: History,
+  cut: Cut,
+  number: Int,
+  test: concurrent fn(Tree, Int) -> Outcome? fails E,
+) -> (Fingerprint, Outcome?)? fails E {
+  if @halt() is not none { return none }
+
+  // A large state takes long enough to hold up the other tasks, which are timing their commands.
+  (state, fingerprint) = try cores.compute(() => {
+    left = history.state_after(cut)
+    hash = left.fingerprint()
+    (Frozen.of(left), hash)
   })
 
-  for n, i in chosen {
-    if outcomes[n] is some(outcome) { @outcomes[states[i]] = outcome }
-  }
-
-  var results = List<Result>()
-  for i, state in states { results.push(@record(history, cuts[i], state)) }
-  results.grow_to(cuts.size, :untested)
-  results
+  is_new = not @outcomes.has(fingerprint) and Batch.take_on(fingerprint)
+  (fingerprint, if is_new { test(state.value, number) } else { none })
 }
 
 fn Trials.record(edit self, history: History, cut: Cut, state: Fingerprint) -> Result {
