@@ -3,7 +3,7 @@
 // A group has a symptom, and a cause: the kinds of operation that its smallest failure loses. Any
 // failure with that symptom that loses those kinds belongs to it, whatever else it loses.
 import ./history { History }
-import ./log { Entry }
+import ./log { Entry, Line }
 import ./runner { Outcome }
 import ./shrink { Shrunk }
 import ./symptoms { symptom_of }
@@ -27,20 +27,20 @@ pub fn group_failures<E>(
   is_complete: Bool,
   test: concurrent fn(Tree, Int) -> Outcome? fails E,
 ) -> List<Group> fails E {
+  kinds = Map.of(entries, entry => (entry.line, symptoms.without_numbers(entry.operation.kind())))
   var groups = List<Group>(), counted = Set<Fingerprint>()
   while counted.size < tried.failures.size {
     pending = tried.failures.values().filter(failure => not counted.has(failure.state))
     for failure in pending.sorted_by(each_failure => each_failure.cost) {
       counted.add(failure.state)
-      var found =
-        group_of(history, entries, failure, if is_complete { :fewest } else { :unfinished })
+      var found = group_of(history, kinds, failure, if is_complete { :fewest } else { :unfinished })
       known = groups.find_where(group => group.explains(found))
       is_new_example = known.map(position => found.is_smaller(groups[position])) else true
       if is_new_example and not is_complete {
         Shrunk { failure: smallest, is_finished } =
           shrink.shrink(history, failure, edit tried, test)
         found =
-          group_of(history, entries, smallest, if is_finished { :irreducible } else { :unfinished })
+          group_of(history, kinds, smallest, if is_finished { :irreducible } else { :unfinished })
       }
 
       merge(edit groups, found)
@@ -50,12 +50,18 @@ pub fn group_failures<E>(
   groups.sorted_by(group => group.example.cost)
 }
 
-fn group_of(history: History, entries: [Entry], example: Failure, smallness: Smallness) -> Group {
-  kinds = history.lost_lines(example.cut(history)).map(line => {
-    symptoms.without_numbers(log.operation_at(entries, line).kind())
-  })
+fn group_of(
+  history: History,
+  kinds: Map<Line, Text>,
+  example: Failure,
+  smallness: Smallness,
+) -> Group {
+  var cause = Set<Text>()
+  for line in history.lost_lines(example.cut(history)) {
+    cause.add(kinds.get(line) else panic("a lost line has an operation"))
+  }
 
-  Group { example, smallness, cause: Set.of(kinds), states: 1 }
+  Group { example, smallness, cause, states: 1 }
 }
 
 fn Group.explains(self, other: Group) -> Bool {

@@ -1,6 +1,7 @@
 import exec { FakeExec, FakeStreams, Script, Scripts }
 import system { FakeDisk }
 import ./helpers { tree_of }
+import ./tree { Node, Slot }
 
 with Fs, Disk, FileInfo, FileControl = FakeDisk.new()
 with Exec, Scripts = FakeExec.new(), Net = FakeStreams.new()
@@ -56,4 +57,17 @@ test "a canceled run gives no verdict" {
 
 test "a shell that won't start isn't the state's fault" {
   expect outcome_of(Script { runnable: false }, Script {}) fails CannotRun { .. }
+}
+
+test "a state with read-only folders is still removed" {
+  var state = tree_of([("f", "x")])
+  locked = state.add(Node { mode: each(0o555, 0), body: :folder(Map()) })
+  state.apply(:bind(Slot { folder: tree.top, name: "locked" }, locked))
+  state.apply(:bind(Slot { folder: locked, name: "g" }, 1))
+  io.make_folders("/scratch/1/state")
+  folders.build(state, io.Folder.open_to_edit("/scratch/1/state"))
+  expect io.remove_tree("/scratch/1/state/locked") fails io.Error { reason: :denied, .. }
+
+  remove("/scratch/1")
+  expect not io.exists("/scratch/1")
 }

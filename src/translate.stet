@@ -130,6 +130,8 @@ fn Translator.finish(take self) -> History {
   @spread_durability()
   @settle_removed_files()
   commits = @commits.map((name, line) => Commit { line, name })
+
+  // allow(slow-guard): a history is checked only once, and the proofs about cuts rest on that.
   History { start: take @start, changes: take @changes, commits, last_line: @line }
 }
 
