@@ -1,9 +1,10 @@
 stet 55 sha384:26ddffcae810c9e652173bd82c143449b901fbec22662ef3d37be99e9c436ea6b13803723d2f2c6d0cbd96cded67af8a
 
 // All that this program may access. If its code needs more, stet check says what to add.
+// The fourth operand is the folder that `rebuild` makes.
 limits src/main.stet
   may read args, .
-  may edit args, $TMPDIR, /tmp
+  may edit $4, $TMPDIR, /tmp
   may run /bin/sh -c *
   only src/runner may use programs
 
