@@ -16,6 +16,9 @@ pub fn Run.is_ok(self) -> Bool { @ending is :exited(0) }
 // The first moment at which a state with this fault is wrong. A commit may be missing until it has
 // been acknowledged.
 pub fn Fault.wrong_from(self) -> Line {
+  claim if self is :broke(_, _) { result == 0 }
+  claim if self is :lost(commit) { result == commit.line }
+
   match self {
     :broke(_, _) => 0
     :lost(commit) => commit.line
