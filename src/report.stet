@@ -68,7 +68,7 @@ fn group_text(history: History, entries: [Entry], group: Group) -> Text {
 
   lines = history.lost_lines(cut)
   if lines.is_empty() {
-    out.add("  Nothing is lost\n")
+    out.add("  No operation is lost\n")
   } else {
     count = lines.size.with_noun("lost operation", "lost operations")
     out.add("  {count}, {smallness_text(group.smallness)}:\n")

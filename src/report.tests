@@ -36,7 +36,7 @@ test "a failure says what was lost, and how to rebuild it" {
 test "a failure can need no loss at all" {
   expect report_of("0", :broke(:check, :killed(11))).starts_with(
     "Failure 1: the check was killed by SIGSEGV (3 states like this)\n"
-      + "  Power is cut before the first operation\n  Nothing is lost\n"
+      + "  Power is cut before the first operation\n  No operation is lost\n"
   )
 }
 
