@@ -18,3 +18,24 @@
 5. **A failure's case rebuilds the very state that failed,** with its holes and hard links.
 6. **My starting folder isn't changed, and nothing is left behind:** no process and no scratch
    folder, even if my recovery hangs.
+
+## Other rules that a user would notice
+- A log that couldn't have happened from the starting folder is refused, with the line. So is
+  `create` of a name that exists, and a commit's name that's used twice.
+- A log's paths don't follow symbolic links, and it can't write to a file that has no name left.
+- States differ if their names, bytes, modes, holes or hard links do. Each is tested once, so the
+  commands have to give the same answer for the same state.
+- Holes are kept in pages of 4,096 bytes. Owners, times, extended attributes and set-id and sticky
+  bits aren't copied. What the log creates has mode 644, or 755 for a folder.
+- The starting folder's data is held in memory. A pipe, socket or device in it is refused, and so is
+  a state with a symbolic link that's absolute or could lead outside.
+- The scratch folder is made in `$TMPDIR`, and only SIGKILL or a crash leaves it behind. Neither it
+  nor a rebuilt state may be inside the starting folder, and `rebuild` never replaces a folder.
+- Once all of a file's names are durably gone, its data counts as durable, so a case can't lose it.
+- A case's part numbers depend on the rules and the sector size.
+- A command's children get one second to end after it does. A command that's stopped for using the
+  terminal counts as hung. `--max-time` lets the running commands finish.
+- Failures are in one group if they end in the same way, with the same last line of output apart from
+  numbers, and lose the same kinds of operation as its example. Lost commits and hangs ignore output.
+- The check's other lines are ignored, and so are names that aren't commits of the log.
+- After a signal the report is printed, and the program ends by that signal.
