@@ -90,7 +90,6 @@ pub fn History.last_moment(self, cut: Cut) -> Line {
 
   var last = @last_line
   for id, change in @changes {
-    invariant cut.moment <= last <= @last_line
     invariant every seen in 0..id { cut.kept[seen] or last < @changes[seen].durable_from }
 
     if not cut.kept[id] and change.durable_from <= last { last = change.durable_from - 1 }
