@@ -107,8 +107,9 @@ Proved:
   it, and keeps no change without those that it needs. Working out from your log and rules what's
   needed and what's durable is only tested, against a separate plain model of the rules above.
 - Given how the commands ended and which commits the check named, a cut passes only if both exited
-  with 0, and no missing commit was acknowledged at any later moment that could leave the same
-  changes. Reading the check's output, and carrying the verdict to the report, are only tested.
+  with 0, and no missing commit had been acknowledged by then, or by any later moment that could
+  leave the same changes. Reading the check's output, and carrying the verdict to the report, are
+  only tested.
 
 Checked on every run: that the translated log is consistent, which those proofs rest on.
 
