@@ -14,6 +14,7 @@ import ./log { BadLine }
 import ./report
 import ./rules { Rules, SectorSize, UnknownRule }
 import ./runner { CannotRun, Commands, Limits }
+import ./scratch
 import ./translate
 import ./trials { Budget, Jobs }
 
@@ -22,8 +23,9 @@ const exit_failures: u8 = 1
 const exit_trouble: u8 = 2
 const exit_incomplete: u8 = 3
 
-// How long a signal leaves for killing the commands, removing the scratch folder and reporting.
-const cleanup_time = 60s
+// How long a signal leaves for killing the commands and removing the scratch folder, which may hold
+// millions of files.
+const cleanup_time = 10m
 
 // Tests a recovery command against the folder states that a power cut could leave.
 data Options {
@@ -125,9 +127,9 @@ fn explore(start: Path, log_path: Path, options: Explore, chosen: Rules) -> u8 {
   history = translate.history_of(folders.read(start), entries, chosen)
 
   (found, signal) = sockets.until_signal([:int, :term, :hup], cleanup_time, () => {
-    io.with_temp_folder(scratch => {
+    scratch.with_folder(top => {
       explorer.explore(history, entries, options.budget(), (state, number) => {
-        runner.test_state(state, history.commits, commands, "{scratch}/{number}")
+        runner.test_state(state, history.commits, commands, top, number)
       })
     })
   })

@@ -1,6 +1,5 @@
 // Builds a state in a scratch folder, and runs the user's commands on it.
 import exec { ResourceLimit }
-import file_details
 import io
 import system
 import tasks
@@ -8,6 +7,7 @@ import unix { Resource }
 import ./findings { Findings }
 import ./folders
 import ./history { Commit }
+import ./scratch
 import ./tree { Tree }
 import ./verdict { Ending, Fault, Run }
 
@@ -36,17 +36,23 @@ pub data Outcome { fault: Fault?, output: Text = "" }
 // The explorer's own trouble, which says nothing about the state.
 pub data CannotRun { reason: Text }
 
-// Works in a new folder at `place`, and removes it. Returns none if canceled.
-pub fn test_state(state: Tree, commits: [Commit], commands: Commands, place: Path) -> Outcome? {
-  outcome = build_and_run(state, commits, commands, place) catch e {
-    as_cleanup(() => remove(place))
+// Works in a new place in the scratch folder `top`, and removes it. Returns none if canceled.
+pub fn test_state(
+  state: Tree,
+  commits: [Commit],
+  commands: Commands,
+  top: Path,
+  number: Int,
+) -> Outcome? {
+  outcome = build_and_run(state, commits, commands, scratch.place(top, number)) catch e {
+    scratch.remove_place(top, number)
     if tasks.is_canceled() { return none }
     fail e
   }
 
   // A command that a cancel cut short may look as if it had failed.
   is_canceled = tasks.is_canceled()
-  as_cleanup(() => remove(place))
+  scratch.remove_place(top, number)
   if is_canceled { none } else { outcome }
 }
 
@@ -145,19 +151,4 @@ fn ending_of(result: exec.RunResult) -> Ending {
     :failed(cause) => fail CannotRun { reason: "{cause}" }
     :not_runnable | :too_large | :canceled => fail CannotRun { reason: "{result.status}" }
   }
-}
-
-// A state's folders may be read-only, or a recovery may have made them so.
-fn remove(place: Path) {
-  io.remove_tree(place, durable: false) catch io.Error { reason: :denied, .. } {
-    open_up(io.Folder.open_to_edit(place))
-    io.remove_tree(place, durable: false)
-  }
-}
-
-fn open_up(top: io.Folder) {
-  _ = top.walk(enter: below => {
-    file_details.set_metadata(top, below, mode: 0o700)
-    true
-  })
 }

@@ -13,7 +13,7 @@ fn outcome_of(recover: Script, check: Script) -> Outcome? {
   Exec.register("/bin/sh", check, ["check"])
   limits = Limits { timeout: 10s, memory_bytes: 1 << 30, open_files: 64 }
   commands = Commands { recover: "recover", check: "check", limits }
-  outcome = test_state(tree_of([("f", "x")]), [saved], commands, "/scratch/1")
+  outcome = test_state(tree_of([("f", "x")]), [saved], commands, "/scratch", 1)
   expect not io.exists("/scratch/1")
   outcome
 }
@@ -68,6 +68,6 @@ test "a state with read-only folders is still removed" {
   folders.build(state, io.Folder.open_to_edit("/scratch/1/state"))
   expect io.remove_tree("/scratch/1/state/locked") fails io.Error { reason: :denied, .. }
 
-  remove("/scratch/1")
+  scratch.remove("/scratch/1")
   expect not io.exists("/scratch/1")
 }
