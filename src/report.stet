@@ -49,6 +49,7 @@ fn ending_text(ending: Ending) -> Text {
     :hung => "hung, and was killed"
     :left_processes => "left processes running, which were killed"
     :removed_folder => "removed its folder"
+    :locked_folder => "locked its folder, so the check couldn't start"
   }
 }
 

@@ -61,20 +61,36 @@ fn build_and_run(state: Tree, commits: [Commit], commands: Commands, place: Path
   io.make_folders("{place}/tmp", durable: false)
   folders.build(state, io.Folder.open_to_edit("{place}/state"))
   start = start_in(place, resource_limits(commands.limits, state))
+  real_place = io.real_path(place)
+  timeout = commands.limits.timeout
 
-  recovery = run(commands.recover, start, commands.limits.timeout, place, _ => {})
+  recovery = run(commands.recover, start, timeout, real_place, _ => {})
   if not recovery.is_ok() {
     return Outcome { fault: :broke(:recovery, recovery.ending), output: recovery.output }
   }
 
-  if io.stat_no_follow("{place}/state")?.kind != :folder {
-    return Outcome { fault: :broke(:recovery, :removed_folder), output: recovery.output }
+  if harm_to_folder(place) is some(harm) {
+    return Outcome { fault: :broke(:recovery, harm), output: recovery.output }
   }
 
   var findings = Findings(commits)
-  check = run(commands.check, start, commands.limits.timeout, place, chunk => findings.add(chunk))
+  check = run(commands.check, start, timeout, real_place, chunk => findings.add(chunk))
   fault = verdict.judge(recovery.ending, check.ending, commits, findings.finish())
   Outcome { fault, output: if fault is none { "" } else { recovery.output + check.output } }
+}
+
+// Says why the check couldn't start in the state's folder, if the recovery has seen to that.
+fn harm_to_folder(place: Path) -> Ending? {
+  {
+    if io.stat_no_follow("{place}/state")?.kind != :folder { return :removed_folder }
+
+    // Looking a name up takes the same right as working there, whether or not it exists.
+    _ = io.stat_no_follow("{place}/state/any-name")
+  } catch io.Error { reason: :denied, .. } {
+    return :locked_folder
+  }
+
+  none
 }
 
 fn resource_limits(limits: Limits, state: Tree) -> List<ResourceLimit> {
@@ -113,8 +129,13 @@ fn start_in(place: Path, take limits: List<ResourceLimit>) -> exec.Start {
   }
 }
 
-fn run(line: Str, start: exec.Start, timeout: Duration, place: Path, on_output: fn([u8])) -> Run {
-  real_place = io.real_path(place)
+fn run(
+  line: Str,
+  start: exec.Start,
+  timeout: Duration,
+  real_place: Str,
+  on_output: fn([u8]),
+) -> Run {
   var printed = List<u8>()
   stop = exec.StopOptions { signal: :kill, grace: 0s, error_bytes: max_output_bytes }
   result = exec.run_streaming(

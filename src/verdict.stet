@@ -4,7 +4,7 @@ import ./log { Line }
 
 pub type Stage = recovery | check
 
-pub type Ending = exited(Int) | killed(Int) | hung | left_processes | removed_folder
+pub type Ending = exited(Int) | killed(Int) | hung | left_processes | removed_folder | locked_folder
 
 // `output` is the end of what the command printed.
 pub data Run { ending: Ending, output: Text }

@@ -35,3 +35,14 @@ do
   expect_exit 0 explore start four.log --jobs 1 --recover true --check "$command"
   expect_nothing_left
 done
+
+# A recovery that leaves the check no way in has failed, and the search goes on to the other states.
+for command in 'chmod 0 .' 'chmod 600 .' 'chmod 0 ..' 'chmod 0 ../..'; do
+  expect_exit 1 explore start four.log --jobs 1 --recover "test ! -e a || $command" --check true
+  expect_text out "the recovery locked its folder, so the check couldn't start (2 states like this)"
+  expect_text out "Tested 4 distinct states from 4 cuts: 2 failed."
+  expect_nothing_left
+done
+
+expect_exit 0 explore start four.log --recover 'chmod 100 .' --check 'test "$(cat sub/f)" = old'
+expect_nothing_left
