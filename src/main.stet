@@ -126,6 +126,7 @@ fn explore(start: Path, log_path: Path, options: Explore, chosen: Rules) -> u8 {
   entries = log.parse(io.read(log_path))
   history = translate.history_of(folders.read(start), entries, chosen)
 
+  runner.adopt_orphans()
   (found, signal) = sockets.until_signal([:int, :term, :hup], cleanup_time, () => {
     scratch.with_folder(top => {
       explorer.explore(history, entries, options.budget(), (state, number) => {

@@ -151,11 +151,31 @@ fn run(
     e.result
   }
 
+  if result.status is not :exited(_) { kill_orphans() }
+
   // The folder's name differs for each state, and would make equal failures look different.
   output = (whole_lines(printed) + whole_lines(result.error))
     .replace("{real_place}/state", "$STATE")
     .replace("{real_place}/tmp", "$TMPDIR")
   Run { ending: ending_of(result), output }
+}
+
+// A command's descendants are watched by its parent, which it can kill. After this call, they then
+// pass to the explorer. If it fails, `kill_orphans` says so when it matters.
+pub fn adopt_orphans() { _ = Exec.adopt_orphans() }
+
+// A command that's still watched has no process among these, so it comes to no harm.
+fn kill_orphans() {
+  tasks.uncanceled(forever, () => exec.stop_adopted(:kill, 0s)) catch e {
+    Log.line("powercut: couldn't kill all that a command left running: {e}")
+  }
+
+  :ok(ended) = Exec.unreaped() else return
+  for pid in ended {
+    if Exec.take_adopted(pid) is :ok(child) {
+      _ = tasks.uncanceled(forever, () => exec.wait_for_end(child))
+    }
+  }
 }
 
 fn whole_lines(bytes: [u8]) -> Text {

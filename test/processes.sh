@@ -31,6 +31,22 @@ expect_exit 1 explore start one.log --recover 'sleep 100 & echo $! >> "$ORIGIN/p
 expect_text out "the recovery left processes running"
 expect_nothing_left
 
+# A command that kills the process that watches it leaves nothing either. The commands beside it
+# aren't harmed, and run on until its child is gone.
+expect_exit 1 explore start four.log --jobs 4 --timeout 30s --check true --recover '
+  if [ -e a ] && [ -e b ]; then
+    setsid sh -c "sleep 100 & echo \$! \$\$ > \"\$ORIGIN/orphans\"; wait" &
+    until [ -s "$ORIGIN/orphans" ]; do sleep 0.05; done
+    kill -9 $PPID
+    sleep 100
+  fi
+  until [ -s "$ORIGIN/orphans" ]; do sleep 0.05; done
+  for pid in $(cat "$ORIGIN/orphans"); do while kill -0 $pid; do sleep 0.05; done; done'
+cat orphans >> pids
+expect_text out "the recovery was killed by SIGKILL (1 state like this)"
+expect_text out "Tested 4 distinct states from 4 cuts: 1 failed."
+expect_nothing_left
+
 expect_exit 1 explore start one.log --timeout 1s --recover true --check yes
 expect_text out "the check hung"
 
