@@ -6,10 +6,14 @@ import ./log { Entry }
 import ./runner { Outcome }
 import ./search { Gap, Search }
 import ./tree { Tree }
-import ./trials { Budget, Stop, Trials }
+import ./trials { Budget, Jobs, Stop, Trials }
 
 // Enough that the jobs are seldom idle while the last of a batch finishes.
-const batch_size = 1024
+const max_batch_cuts = 1024
+
+// Making a cut and recording its result take time for each change in the history, and that holds up
+// everything else. This many changes, over all of a batch's cuts, take under a second.
+const max_batch_changes = 1 << 24
 
 pub type Coverage = complete | partial(Stop, List<Gap>)
 
@@ -22,7 +26,7 @@ pub fn explore<E>(
   test: concurrent fn(Tree, Int) -> Outcome? fails E,
 ) -> Exploration fails E {
   var tried = Trials(budget)
-  coverage = test_cuts(history, edit tried, test)
+  coverage = test_cuts(history, edit tried, batch_size(history, budget.jobs), test)
   cuts = tried.cuts_tested
 
   // A search that used the whole budget would leave nothing for shrinking.
@@ -31,21 +35,25 @@ pub fn explore<E>(
   Exploration { cuts, states: tried.states_tested(), groups: found, coverage }
 }
 
+fn batch_size(history: History, jobs: Jobs) -> Size {
+  min(max(max_batch_changes / (history.changes.size + 1), jobs), max_batch_cuts)
+}
+
 fn test_cuts<E>(
   history: History,
   edit tried: Trials,
+  batch_cuts: Size,
   test: concurrent fn(Tree, Int) -> Outcome? fails E,
 ) -> Coverage fails E {
   var cuts = Search(history)
   loop {
-    if tried.stop() is some(stop) {
-      gaps = cuts.gaps(history)
-      return if gaps.is_empty() { :complete } else { :partial(stop, gaps) }
-    }
+    if cuts.is_finished() { return :complete }
+    if tried.stop() is some(stop) { return :partial(stop, cuts.gaps(history)) }
 
     var batch = List<Cut>()
-    while batch.size < batch_size and cuts.next(history) is some(cut) { batch.push(cut) }
-    if batch.is_empty() { return :complete }
+    while batch.size < batch_cuts and tried.stop() is none and cuts.next(history) is some(cut) {
+      batch.push(cut)
+    }
 
     for i, result in tried.test_all(history, batch, test) {
       if result is not :untested { continue }

@@ -76,7 +76,10 @@ fn read_contents(top_path: Path, top: io.Folder, below: Str) -> Contents {
 // Fills an empty folder. Nothing is flushed, since a state can always be built again.
 pub fn build(state: Tree, top: io.Folder) {
   items = state.items()
-  for item in items { build_item(state, item, top) }
+  for item in items {
+    if not tasks.yield_now() { fail top.error(item.path, :canceled) }
+    build_item(state, item, top)
+  }
 
   // A folder may be read-only, so it gets its mode after all that's below it.
   for item in items.reversed() {

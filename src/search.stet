@@ -10,7 +10,7 @@ import ./history { ChangeId, Cut, History }
 import ./log { Line }
 
 pub type Search {
-  waiting: Deque<Branch>,
+  waiting: Deque<Branch>,               // Each has a cut left.
   given_back: Map<Line, Size> = Map(),  // The fewest skips among each line's untested cuts.
 }
 
@@ -20,12 +20,15 @@ pub data Gap { line: Line, skips: Size }
 type Branch {
   end: Size,  // The newest change that's kept is the one before this.
   stage: Stage = :most,
-  // The skips of the cuts that are yet to be given one more, in rising order.
-  parents: Deque<List<ChangeId>> = Deque(),
-  cursor: ChangeId = 0,  // The first parent has been given every skip before this one.
+  plans: Deque<Plan> = Deque(),  // The next cuts with skips, from the fewest skips to the most.
 }
 
-type Stage = most | least | between
+// Which cut a branch gives next.
+type Stage = most | least(Cut) | between
+
+// A cut to come, by its skips. Giving it leads to two more plans: one that moves `skip` on to a
+// later change, and one that adds a later skip to it.
+data Plan { earlier_skips: List<ChangeId>, skip: ChangeId }
 
 pub fn Search.new(history: History) -> Search {
   ends = List.filled_by(history.changes.size + 1, end => end)
@@ -38,28 +41,33 @@ pub fn Search.new(history: History) -> Search {
 // land on the same step of a store's routine every time.
 fn scattered(position: Size) -> u64 { u64(position) *% 0x9e37_79b9_7f4a_7c15 }
 
-// Returns none once every cut has been given.
+// Returns none once every cut has been given. It takes only a few passes over the history.
 pub fn Search.next(edit self, history: History) -> Cut? {
-  loop {
-    var branch = try @waiting.pop_front()
-    cut = branch.next(history) else continue
-    if branch.stage is :least { @waiting.push_front(branch) } else { @waiting.push_back(branch) }
-    return cut
+  var branch = try @waiting.pop_front()
+  cut = branch.next(history)
+  if branch.stage is :least(_) {
+    @waiting.push_front(branch)
+  } else if not branch.plans.is_empty() {
+    @waiting.push_back(branch)
   }
+
+  cut
 }
+
+// Whether every cut has been given, and none given back.
+pub fn Search.is_finished(self) -> Bool { @waiting.is_empty() and @given_back.is_empty() }
 
 // Notes that a cut from `next` wasn't tested after all.
 pub fn Search.give_back(edit self, history: History, cut: Cut) {
   keep_fewest(edit @given_back, cut.moment, skip_count(history, cut))
 }
 
-// Returns what's left, in order of line. It's empty only if nothing is.
+// Returns what's left, in order of line. It's empty only if nothing is. This works out no cut,
+// since someone may be waiting for the program to stop.
 pub fn Search.gaps(self, history: History) -> List<Gap> {
   var fewest = copy @given_back
   for branch in @waiting {
-    if branch.fewest_skips_left(history) is some(skips) {
-      keep_fewest(edit fewest, branch.moment(history), skips)
-    }
+    keep_fewest(edit fewest, branch_moment(history, branch.end), branch.fewest_skips_left())
   }
 
   fewest.map((line, skips) => Gap { line, skips }).sorted_by(gap => gap.line)
@@ -75,70 +83,77 @@ fn skip_count(history: History, cut: Cut) -> Size {
     .count(id => id < newest and history.changes[id].needs.all(need => cut.kept[need]))
 }
 
-fn Branch.fewest_skips_left(self, history: History) -> Size? {
-  if @stage is :most { return 0 }
-
-  // Only the cut that keeps the least comes out of order, so the answer is among the next two.
-  var rest = copy self
-  upcoming = [rest.next(history), rest.next(history)]
-  upcoming.filter_map(cut => skip_count(history, try cut)).min()
+fn Branch.fewest_skips_left(self) -> Size {
+  if @stage is :most { 0 } else { @plans[0].earlier_skips.size + 1 }
 }
 
-fn Branch.moment(self, history: History) -> Line {
-  if @end == 0 { 0 } else { history.changes[@end - 1].line }
+fn branch_moment(history: History, end: Size) -> Line {
+  if end == 0 { 0 } else { history.changes[end - 1].line }
 }
 
-fn Branch.skipping(self, history: History, skips: [ChangeId]) -> Cut {
-  var wanted = List.filled_by(history.changes.size, id => id < @end)
+fn cut_skipping(history: History, end: Size, skips: [ChangeId]) -> Cut {
+  var wanted = List.filled_by(history.changes.size, id => id < end)
   for id in skips { wanted[id] = false }
-  history.cut(@moment(history), wanted)
+  history.cut(branch_moment(history, end), wanted)
 }
 
-fn Branch.least(self, history: History) -> Cut {
-  newest = List.filled_by(history.changes.size, id => id + 1 == @end)
-  history.cut(@moment(history), history.with_needs(newest))
+fn least_cut(history: History, end: Size) -> Cut {
+  newest = List.filled_by(history.changes.size, id => id + 1 == end)
+  history.cut(branch_moment(history, end), history.with_needs(newest))
 }
 
-fn Branch.next(edit self, history: History) -> Cut? {
-  match @stage {
-    :most => {
-      @stage = :least
-      @skipping(history, [])
-    }
-    :least => {
-      @stage = :between
-      least = @least(history)
-      if least == @skipping(history, []) { return none }
-      @parents.push_back([])
-      least
-    }
-    :between => @next_between(history)
-  }
-}
+fn Plan.skips(self) -> List<ChangeId> { @earlier_skips + [@skip] }
 
-fn Branch.next_between(edit self, history: History) -> Cut? {
-  least = @least(history)
-  loop {
-    parent = copy (try @parents.first())
-    if @next_skip(@skipping(history, parent), least) is some(skip) {
-      @cursor = skip + 1
-      skips = parent + [skip]
-      cut = @skipping(history, skips)
-      if cut == least { continue }
-      @parents.push_back(skips)
-      return cut
-    }
-
-    _ = @parents.pop_front()
-    @cursor = (try (try @parents.first()).last()) + 1
-  }
-}
-
-// Returns the next change that `parent` keeps and could do without.
-fn Branch.next_skip(self, parent: Cut, least: Cut) -> ChangeId? {
-  for id in @cursor..@end {
-    if parent.kept[id] and not least.kept[id] { return id }
+// `cut` is the one with just `skips`. This plans to skip the next change, at `from` or later, that
+// it keeps and could do without.
+fn plan_after(skips: [ChangeId], cut: Cut, least: Cut, from: ChangeId, end: Size) -> Plan? {
+  for id in from..end {
+    if cut.kept[id] and not least.kept[id] { return Plan { earlier_skips: skips, skip: id } }
   }
 
   none
+}
+
+fn Branch.next(edit self, history: History) -> Cut {
+  match replace(edit @stage, :between) {
+    :most => {
+      (most, least) = (cut_skipping(history, @end, []), least_cut(history, @end))
+      if plan_after([], most, least, 0, @end) is some(plan) {
+        @plans.push_back(plan)
+        @stage = :least(least)
+      }
+
+      most
+    }
+    :least(least) => {
+      @pass_over(history, least)
+      least
+    }
+    :between => {
+      least = least_cut(history, @end)
+      cut = @follow_plan(history, least)
+      @pass_over(history, least)
+      cut
+    }
+  }
+}
+
+// Returns the first plan's cut, and replaces the plan with those that it leads to.
+fn Branch.follow_plan(edit self, history: History, least: Cut) -> Cut {
+  plan = @plans.pop_front() else panic("a waiting branch has a cut left")
+  parent = cut_skipping(history, @end, plan.earlier_skips)
+  if plan_after(plan.earlier_skips, parent, least, plan.skip + 1, @end) is some(moved) {
+    @plans.push_front(moved)
+  }
+
+  skips = plan.skips()
+  cut = cut_skipping(history, @end, skips)
+  if plan_after(skips, cut, least, plan.skip + 1, @end) is some(added) { @plans.push_back(added) }
+  cut
+}
+
+// The cut that keeps the least came out of turn, so it isn't given again when its turn comes.
+fn Branch.pass_over(edit self, history: History, least: Cut) {
+  plan = @plans.first() else return
+  if cut_skipping(history, @end, plan.skips()) == least { _ = @follow_plan(history, least) }
 }

@@ -53,7 +53,7 @@ test "gives every possible cut exactly once" (samples: List<Sample>) {
   var search = Search(history)
   (given, expected) = (search.next_cuts(history, 1000), every_cut(history))
   expect given.size == expected.size and Set.of(given) == Set.of(expected)
-  expect search.gaps(history) == []
+  expect search.gaps(history) == [] and search.is_finished()
 }
 
 test "the gaps say exactly what wasn't tested" (samples: List<Sample>, is_tested: List<Bool>) {
@@ -69,7 +69,7 @@ test "the gaps say exactly what wasn't tested" (samples: List<Sample>, is_tested
     if counts.min() is some(skips) { expected.push(Gap { line, skips }) }
   }
 
-  expect search.gaps(history) == expected
+  expect search.gaps(history) == expected and search.is_finished() == untested.is_empty()
 }
 
 test "a lost change that needs another lost one isn't a skip" {
