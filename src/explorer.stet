@@ -17,7 +17,13 @@ const max_batch_changes = 1 << 24
 
 pub type Coverage = complete | partial(Stop, List<Gap>)
 
-pub data Exploration { cuts: Size, states: Size, groups: List<Group>, coverage: Coverage }
+pub data Exploration {
+  cuts: Size,
+  states: Size,
+  failed: Size,
+  groups: List<Group>,
+  coverage: Coverage,
+}
 
 pub fn explore<E>(
   history: History,
@@ -31,8 +37,21 @@ pub fn explore<E>(
 
   // A search that used the whole budget would leave nothing for shrinking.
   tried.renew_budget()
-  found = groups.group_failures(history, entries, edit tried, coverage is :complete, test)
-  Exploration { cuts, states: tried.states_tested(), groups: found, coverage }
+  found = groups.group_failures(
+    history,
+    entries,
+    edit tried,
+    coverage is :complete,
+    budget.grouping_grace,
+    test,
+  )
+  Exploration {
+    cuts,
+    states: tried.states_tested(),
+    failed: tried.failures.size,
+    groups: found,
+    coverage,
+  }
 }
 
 fn batch_size(history: History, jobs: Jobs) -> Size {

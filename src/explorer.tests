@@ -40,7 +40,7 @@ fn explore_log(
 
 test "a state that several cuts leave is tested once" {
   expect explore_log("create g; unlink g; create g; unlink g", plenty, pass_slowly)
-    == Exploration { cuts: 5, states: 2, groups: [], coverage: :complete }
+    == Exploration { cuts: 5, states: 2, failed: 0, groups: [], coverage: :complete }
   expect Lab.summary().0 == ["f=old", "f=old g="]
 }
 
@@ -115,6 +115,16 @@ test "after a partial search, failures are shrunk, and none is called the fewest
   expect exploration.groups.all(group => group.smallness == :irreducible)
 }
 
+test "after an interruption, failures are only grouped for a while, but all are counted" {
+  (grouping_grace, grouped) = each((0s, 1), (2s, 8))
+  budget = Budget { ..plenty, grouping_grace }
+  exploration = tasks.limit_waits(2500ms, () => explore_log(creates(8), budget, (state, number) => {
+    if pass_slowly(state, number) is none { none } else { complaint("broken") }
+  }))
+
+  expect exploration.failed == 8 and exploration.groups.sum(group => group.states) == grouped
+}
+
 // The recovery rejects an arbitrary share of the states, with one of two exit codes.
 test "any example really fails, and a complete search finds the fewest losses" (
   salt: u8,
@@ -141,6 +151,7 @@ test "any example really fails, and a complete search finds the fewest losses" (
 
   expect exploration.groups.first()?.example.cost.lost_operations == fewest.min()
   expect exploration.groups.sum(group => group.states) == failing.size
+  expect exploration.failed == failing.size
 }
 
 fn salted(state: Tree, salt: u8) -> Outcome? {

@@ -2,11 +2,12 @@
 //
 // A group has a symptom, and a cause: the kinds of operation that its smallest failure loses. Any
 // failure with that symptom that loses those kinds belongs to it, whatever else it loses.
+import tasks
 import ./history { History }
 import ./log { Entry, Line }
 import ./runner { Outcome }
 import ./shrink { Shrunk }
-import ./symptoms { symptom_of }
+import ./symptoms { Symptom, symptom_of }
 import ./tree { Fingerprint, Tree }
 import ./trials { Failure, Trials }
 
@@ -16,22 +17,36 @@ import ./trials { Failure, Trials }
 // - `unfinished`: the budget ended while it was being shrunk.
 pub type Smallness = fewest | irreducible | unfinished
 
-pub data Group { example: Failure, smallness: Smallness, cause: Set<Text>, states: Size }
+pub data Group {
+  example: Failure,
+  smallness: Smallness,
+  symptom: Symptom,
+  cause: Set<Text>,
+  states: Size,
+}
 
 // Every state that has failed is counted in one group, including those that shrinking comes across.
 // If every cut was tested there's nothing to shrink, since the cheapest failure is already known.
+//
+// After a cancel it goes on for `grace`, and then leaves out the rest, which lose the most.
 pub fn group_failures<E>(
   history: History,
   entries: [Entry],
   edit tried: Trials,
   is_complete: Bool,
+  grace: Duration,
   test: concurrent fn(Tree, Int) -> Outcome? fails E,
 ) -> List<Group> fails E {
   kinds = Map.of(entries, entry => (entry.line, symptoms.without_numbers(entry.operation.kind())))
-  var groups = List<Group>(), counted = Set<Fingerprint>()
+  var groups = List<Group>(), counted = Set<Fingerprint>(), canceled_at: MonotonicTime? = none
   while counted.size < tried.failures.size {
     pending = tried.failures.values().filter(failure => not counted.has(failure.state))
     for failure in pending.sorted_by(each_failure => each_failure.cost) {
+      if not tasks.yield_now() and canceled_at is none { canceled_at = Clock.monotonic() }
+      if canceled_at is some(time) and Clock.monotonic() - time >= grace and not groups.is_empty() {
+        return smallest_first(groups)
+      }
+
       counted.add(failure.state)
       var found = group_of(history, kinds, failure, if is_complete { :fewest } else { :unfinished })
       known = groups.find_where(group => group.explains(found))
@@ -47,8 +62,10 @@ pub fn group_failures<E>(
     }
   }
 
-  groups.sorted_by(group => group.example.cost)
+  smallest_first(groups)
 }
+
+fn smallest_first(groups: [Group]) -> List<Group> { groups.sorted_by(group => group.example.cost) }
 
 fn group_of(
   history: History,
@@ -61,11 +78,11 @@ fn group_of(
     cause.add(kinds.get(line) else panic("a lost line has an operation"))
   }
 
-  Group { example, smallness, cause, states: 1 }
+  Group { example, smallness, symptom: symptom_of(example), cause, states: 1 }
 }
 
 fn Group.explains(self, other: Group) -> Bool {
-  other.cause.has_all(@cause) and symptom_of(@example) == symptom_of(other.example)
+  @symptom == other.symptom and other.cause.has_all(@cause)
 }
 
 fn Group.is_smaller(self, other: Group) -> Bool { @example.cost < other.example.cost }

@@ -24,7 +24,14 @@ pub fn text(history: History, entries: [Entry], found: Exploration, rebuild_comm
     out.add("  Rebuild: {rebuild_command} {group.example.case.text()} failure-{i + 1}\n\n")
   }
 
-  failed = found.groups.sum(group => group.states)
+  failed = found.failed
+  ungrouped = failed - found.groups.sum(group => group.states)
+  if ungrouped > 0 {
+    out.add(
+      "Interrupted before grouping {ungrouped.with_noun("more failed state", "more failed states")}.\n"
+    )
+  }
+
   out.add("Tested {found.states.with_noun("distinct state", "distinct states")}")
   out.add(" from {found.cuts.with_noun("cut", "cuts")}: ")
   out.add(if failed == 0 { "none failed.\n" } else { "{failed.with_commas()} failed.\n" })

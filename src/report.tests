@@ -6,11 +6,18 @@ const lines = `create g; write f 0 "ABCDEFGH"; fsync g; rename g h; commit one; 
 
 fn example() -> History { helpers.history_of(lines, "weakest") }
 
-fn report_of(case: Str, fault: Fault, output: Str = "") -> Text {
+fn report_of(case: Str, fault: Fault, output: Str = "", failed: Size = 3) -> Text {
   cost = Cost { lost_operations: 0, lost_changes: 0, moment: 0 }
   failure = Failure { state: [0; 32], case: cases.parse(case), cost, fault, output }
-  group = Group { example: failure, smallness: :fewest, cause: Set(), states: 3 }
-  found = Exploration { cuts: 1200, states: 40, groups: [group], coverage: :complete }
+  group = Group {
+    example: failure,
+    smallness: :fewest,
+    symptom: :lost_commit,
+    cause: Set(),
+    states: 3,
+  }
+
+  found = Exploration { cuts: 1200, states: 40, failed, groups: [group], coverage: :complete }
   text(example(), log.parse(lines.replace(";", "\n")), found, "powercut rebuild s log")
 }
 
@@ -37,6 +44,12 @@ test "a failure can need no loss at all" {
   expect report_of("0", :broke(:check, :killed(11))).starts_with(
     "Failure 1: the check was killed by SIGSEGV (3 states like this)\n"
       + "  Power is cut before the first operation\n  No operation is lost\n"
+  )
+}
+
+test "failures that weren't grouped are still counted" {
+  expect report_of("0", :broke(:check, :hung), failed: 5).contains(
+    "Interrupted before grouping 2 more failed states.\nTested 40 distinct states from 1,200 cuts: 5 failed."
   )
 }
 

@@ -34,6 +34,7 @@ fn improve<E>(
   edit tried: Trials,
   test: concurrent fn(Tree, Int) -> Outcome? fails E,
 ) -> Progress fails E {
+  if failure.cost.lost_changes > 0 and tried.stop() is not none { return :stopped }
   cut = failure.cut(history)
   lost = history.lost(cut)
   for wave in guesses(history, lost).chunks(wave_size) {

@@ -10,7 +10,12 @@ import ./verdict { Fault }
 
 pub type Jobs = Int where 1 <= it
 
-pub data Budget { jobs: Jobs, max_cuts: Size, max_time: Duration = forever }
+pub data Budget {
+  jobs: Jobs,
+  max_cuts: Size,
+  max_time: Duration = forever,
+  grouping_grace: Duration = 2s,  // How long failures may still be grouped after an interruption.
+}
 
 // Why work stopped before it was done.
 pub type Stop = out_of_cuts | out_of_time | interrupted

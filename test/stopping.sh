@@ -13,29 +13,37 @@ write_log() {
 
 now() { date +%s; }
 
-# Sends the explorer a signal, some seconds after it has made its scratch folder.
+has_scratch() { [ -n "$(ls -A scratch)" ]; }
+has_run() { [ -e runs ] && [ "$(wc -l < runs)" -ge 4 ]; }
+
+# Sends the program a signal, some seconds after a condition holds, and checks how it ends.
 interrupt() {
-  signal=$1 delay=$2 expected=$3
-  shift 3
-  env --default-signal "$PROGRAM" explore "$@" > out 2> err &
-  explorer=$!
-  until [ -n "$(ls -A scratch)" ]; do
-    kill -0 "$explorer" || die "the explorer ended early: $(cat out err)"
-    sleep 0.05
+  signal=$1 condition=$2 delay=$3 expected=$4
+  shift 4
+  env --default-signal "$PROGRAM" "$@" > out 2> err &
+  program=$!
+  until $condition; do
+    kill -0 "$program" || die "it ended early: $(cat out err)"
+    sleep 0.01
   done
 
   sleep "$delay"
-  kill -"$signal" "$explorer"
+  kill -"$signal" "$program"
   sent=$(now) code=0
-  wait "$explorer" || code=$?
+  wait "$program" || code=$?
   [ $(($(now) - sent)) -le 15 ] || die "it took $(($(now) - sent)) s to stop"
-  expect_same "$code $(cat err)" "$expected "
-  expect_text out "INCOMPLETE: the search was interrupted"
+  expect_same "$code" "$expected"
   expect_same "$(ls -A scratch)" ""
 }
 
+interrupt_search() {
+  interrupt "$1" "$2" "$3" "$4" explore start large.log --jobs 2 --recover true --check "$5"
+  expect_same "$(cat err)" ""
+  expect_text out "INCOMPLETE: the search was interrupted"
+}
+
 write_log 100000000
-interrupt TERM 3 143 start large.log --recover true --check 'echo has a'
+interrupt_search TERM has_scratch 3 143 'echo has a'
 
 began=$(now)
 expect_exit 3 explore start large.log --max-time 5s --recover true --check 'echo has a'
@@ -43,6 +51,10 @@ expect_exit 3 explore start large.log --max-time 5s --recover true --check 'echo
 expect_text out "INCOMPLETE: the search reached --max-time"
 if grep -q "Tested 0 " out; then die "no state was tested in 5 s"; fi
 
+# The failures so far are reported too.
+interrupt_search TERM has_run 0 143 'echo >> "$ORIGIN/runs"; false'
+expect_text out "Failure 1: the check exited with 1"
+
 write_log 400000000
-interrupt INT 0 130 start large.log --jobs 2 --recover true --check 'echo has a'
-interrupt HUP 2 129 start large.log --jobs 2 --recover true --check 'echo has a'
+interrupt_search INT has_scratch 0 130 'echo has a'
+interrupt_search HUP has_scratch 2 129 'echo has a'
