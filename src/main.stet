@@ -6,7 +6,7 @@ import settings
 import shlex
 import sockets
 import system
-import unix { Process }
+import unix { Process, SignalKind }
 import ./cases
 import ./explorer
 import ./folders { Unsupported }
@@ -22,6 +22,8 @@ const exit_passed: u8 = 0
 const exit_failures: u8 = 1
 const exit_trouble: u8 = 2
 const exit_incomplete: u8 = 3
+
+const stop_signals: [SignalKind; 4] = [:int, :term, :hup, :quit]
 
 // How long a signal leaves for killing the commands and removing the scratch folder, which may hold
 // millions of files.
@@ -81,11 +83,15 @@ fn rebuild(start: Path, log_path: Path, case: Str, out: Path, chosen: Rules) {
   keep_outside(start, out)
   history = translate.history_of(folders.read(start), log.parse(io.read(log_path)), chosen)
   state = history.state_after(cases.parse(case).cut(history))
-  file_details.make_folder(out, 0o700, durable: false)
-  folders.build(state, io.Folder.open_to_edit(out)) catch e {
-    io.remove_tree(out, durable: false)  // Half a state would look like one that a cut had left.
-    fail e
-  }
+  (_, signal) = sockets.until_signal(stop_signals, cleanup_time, () => {
+    file_details.make_folder(out, 0o700, durable: false)
+    folders.build(state, io.Folder.open_to_edit(out)) catch e {
+      scratch.remove(out)  // Half a state would look like one that a cut had left.
+      fail e
+    }
+  })
+
+  if signal is some(received) { Signals.exit_with_signal(received) }
 }
 
 fn parse_size(option: Str, text: Str) -> Int {
@@ -114,9 +120,15 @@ fn Explore.budget(self) -> Budget {
   }
 }
 
+// Spells a path so that it can't be taken for an option.
+fn operand(path: Path) -> Text {
+  text = path.display()
+  if text.starts_with("-") { "./{text}" } else { text }
+}
+
 fn rebuild_command(start: Path, log_path: Path, chosen: Rules) -> Text {
   program = if Process.program_name() is :ok(name) { name } else { "powercut" }
-  inputs = shlex.join([start.display(), log_path.display()])
+  inputs = shlex.join([operand(start), operand(log_path)])
   "{shlex.quote(program)} rebuild --rules {chosen.list()} --sector {chosen.sector_size} {inputs}"
 }
 
@@ -127,7 +139,7 @@ fn explore(start: Path, log_path: Path, options: Explore, chosen: Rules) -> u8 {
   history = translate.history_of(folders.read(start), entries, chosen)
 
   runner.adopt_orphans()
-  (found, signal) = sockets.until_signal([:int, :term, :hup], cleanup_time, () => {
+  (found, signal) = sockets.until_signal(stop_signals, cleanup_time, () => {
     scratch.with_folder(top => {
       explorer.explore(history, entries, options.budget(), (state, number) => {
         runner.test_state(state, history.commits, commands, top, number)

@@ -37,3 +37,28 @@ ln -s /etc start/outside
 expect_exit 2 rebuild start log 0 refused
 expect_text err "can't copy outside"
 [ ! -e refused ] || die "half a state was left behind"
+
+# The report's command rebuilds just what the check saw, wherever the inputs are. Each check fails
+# in its own words, so that every state gets a group.
+mv start "./-a start"
+rm "./-a start/outside"
+mv log ./-log
+cat > describe <<'END'
+find . -printf '%p %y %m %n %l\n' -type f -printf '%p %s %b\n' | sort
+cat a sub/b
+END
+
+mkdir seen
+expect_exit 1 explore --rules weakest --sector 2 --recover true --check '
+  sh "$ORIGIN/describe" > "$TMPDIR/d"
+  name=$(cksum < "$TMPDIR/d" | tr "0-9 " a-k)
+  cp "$TMPDIR/d" "$ORIGIN/seen/$name"; echo "$name"; exit 1' -- "-a start" -log
+sed -n 's/^  Rebuild: //p' out | sh -e
+number=0
+for name in $(sed -n 's/^  | //p' out); do
+  number=$((number + 1))
+  (cd "failure-$number" && sh ../describe) > rebuilt
+  cmp rebuilt "seen/$name"
+done
+[ "$number" -gt 100 ] || die "only $number states were compared"
+expect_same "$number" "$(ls seen | wc -l)"

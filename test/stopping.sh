@@ -58,3 +58,10 @@ expect_text out "Failure 1: the check exited with 1"
 write_log 400000000
 interrupt_search INT has_scratch 0 130 'echo has a'
 interrupt_search HUP has_scratch 2 129 'echo has a'
+
+ulimit -c 0
+interrupt_search QUIT has_scratch 0 131 'echo has a'
+
+# Half a rebuilt state would look like one that a cut had left. So many files take a while to make.
+awk 'BEGIN { for (i = 0; i < 200000; i++) print "create f" i }' > many.log
+interrupt TERM has_scratch 0 143 rebuild start many.log 200000 scratch/state
