@@ -115,13 +115,37 @@ pub fn History.lost_lines(self, cut: Cut) -> List<Line> {
   lines
 }
 
+// The edits of those among the first `count` changes that are kept, in order.
+spec fn History.kept_edits(self, kept: [Bool], count: Int) -> [Edit] {
+  if count <= 0 or count > @changes.size { return [] }
+  @kept_edits(kept, count - 1)
+    + if kept.get(count - 1) == true { @changes[count - 1].edits } else { [] }
+}
+
 pub fn History.state_after(self, cut: Cut) -> Tree {
   require @allows(cut.moment, cut.kept)
 
+  // The state has the edits that the cut keeps, and no others.
+  claim result.shows(@start, @kept_edits(cut.kept, @changes.size))
+
   var state = copy @start
   for id, change in @changes {
+    invariant state.shows(@start, @kept_edits(cut.kept, id))
+
     if not cut.kept[id] { continue }
-    for each_edit in change.edits { state.apply(each_edit) }
+    for i, each_edit in change.edits {
+      invariant state.shows(@start, @kept_edits(cut.kept, id) + change.edits[..i])
+
+      spec before = state
+      state.apply(each_edit)
+      proof tree.shows_one_more(
+        @start,
+        @kept_edits(cut.kept, id) + change.edits[..i],
+        before,
+        each_edit,
+        state,
+      )
+    }
   }
 
   state

@@ -51,7 +51,73 @@ pub fn Tree.find(self, slot: Slot) -> NodeId? {
   names.get(slot.name)
 }
 
+// These three say what a tree holds. What isn't a folder has no names, and what isn't a file is
+// empty.
+pub spec fn Tree.name_at(self, slot: Slot) -> NodeId? {
+  if @nodes.get(slot.folder) is some(node) and node.body is :folder(names) {
+    names.get(slot.name)
+  } else {
+    none
+  }
+}
+
+pub spec fn Tree.size_at(self, file: NodeId) -> Int {
+  if @nodes.get(file) is some(node) and node.body is :file(contents) { contents.size } else { 0 }
+}
+
+pub spec fn Tree.byte_at(self, file: NodeId, position: Int) -> u8 {
+  if @nodes.get(file) is some(node) and node.body is :file(contents) {
+    contents.byte_at(position)
+  } else {
+    0
+  }
+}
+
+// A name leads where the last edit to it says, or else where it did at the start.
+pub spec fn name_after(start: Tree, edits: [Edit], slot: Slot) -> NodeId? {
+  last = edits.last() else return start.name_at(slot)
+  match last {
+    :bind(changed, node) if changed == slot => node
+    :unbind(changed) if changed == slot => none
+    else => name_after(start, edits[..edits.size - 1], slot)
+  }
+}
+
+pub spec fn size_after(start: Tree, edits: [Edit], file: NodeId) -> Int {
+  last = edits.last() else return start.size_at(file)
+  match last {
+    :resize(changed, size) if changed == file => size
+    else => size_after(start, edits[..edits.size - 1], file)
+  }
+}
+
+// A byte is the last one that was written there, unless the file has been cut short of it since.
+pub spec fn byte_after(start: Tree, edits: [Edit], file: NodeId, position: Int) -> u8 {
+  last = edits.last() else return start.byte_at(file, position)
+  earlier = edits[..edits.size - 1]
+  match last {
+    :write(changed, offset, bytes)
+      if changed == file and offset <= position < offset + bytes.size => bytes[position - offset]
+    :resize(changed, size)
+      if changed == file and size <= position and size < size_after(start, earlier, file) => 0
+    else => byte_after(start, earlier, file, position)
+  }
+}
+
+// Whether every name, size and byte is as these edits leave it.
+pub spec fn Tree.shows(self, start: Tree, edits: [Edit]) -> Bool {
+  (every slot: Slot { @name_at(slot) == name_after(start, edits, slot) })
+    and (every file: NodeId { @size_at(file) == size_after(start, edits, file) })
+    and every file: NodeId {
+      every position: Offset {
+        @byte_at(file, position) == byte_after(start, edits, file, position)
+      }
+    }
+}
+
 pub fn Tree.apply(edit self, change: Edit) {
+  claim @shows(old self, [change])
+
   match change {
     :write(file, offset, bytes) => @contents_of(file).write(offset, bytes)
     :resize(file, size) => @contents_of(file).resize(size)
@@ -118,4 +184,9 @@ pub fn Tree.fingerprint(self) -> Fingerprint {
   }
 
   hash.digest()
+}
+
+pub proof fn shows_one_more(start: Tree, edits: [Edit], before: Tree, change: Edit, after: Tree) {
+  require before.shows(start, edits), after.shows(before, [change])
+  claim after.shows(start, edits + [change])
 }
