@@ -1,6 +1,6 @@
 // What a log did to the disk, and which parts of that a power cut can undo.
 import ./log { Line }
-import ./tree { Edit, Tree }
+import ./tree { Edit, NodeId, Tree }
 
 // A position in `History.changes`.
 pub type ChangeId = Size
@@ -19,9 +19,32 @@ pub data Change {
 // A commit that the store reported to its user.
 pub data Commit { line: Line, name: Text }
 
+// An `fsync` of a file or a folder. With no node, it's a `sync`.
+pub data Flush { line: Line, node: NodeId? }
+
+// Whether the flush comes after the change, and is meant for a file or a folder that it edits.
+pub spec fn Flush.covers(self, change: Change) -> Bool {
+  change.line < @line
+    and any each_edit in change.edits { @node is none or @node == each_edit.node() }
+}
+
+// Whether all that each flush covers is durable from the flush's line.
+pub spec fn honors(changes: [Change], flushes: [Flush]) -> Bool {
+  every flush in flushes {
+    every change in changes {
+      if flush.covers(change) { change.durable_from <= flush.line }
+    }
+  }
+}
+
 // `start` already has a node, empty and with no name, for each file and folder that the log makes.
-pub data History { start: Tree, changes: List<Change>, commits: List<Commit>, last_line: Line }
-  where is_consistent(changes)
+pub data History {
+  start: Tree,
+  changes: List<Change>,
+  commits: List<Commit>,
+  last_line: Line,
+  flushes: ProofOnly<List<Flush>> = proof_only([]),
+} where is_consistent(changes)
 
 // A change needs only earlier ones, which are durable by the time that it is.
 fn is_consistent(changes: [Change]) -> Bool {
@@ -70,6 +93,16 @@ pub fn History.cut(self, moment: Line, wanted: [Bool]) -> Cut {
   }
 
   Cut { moment, kept }
+}
+
+// What was flushed is in every possible cut from then on.
+pub proof fn flushed_changes_survive(history: History, moment: Line, kept: [Bool]) {
+  require honors(history.changes, history.flushes), history.allows(moment, kept)
+  claim every flush in history.flushes {
+    every id, change in history.changes {
+      if flush.line <= moment and flush.covers(change) { kept[id] }
+    }
+  }
 }
 
 // Adds all that the wanted changes need.

@@ -55,7 +55,13 @@ table Verb | operands: Str {
 
 data Word { bytes: List<u8>, is_quoted: Bool }
 
+pub spec fn is_in_order(entries: [Entry]) -> Bool {
+  every i in 1..entries.size { entries[i - 1].line < entries[i].line }
+}
+
 pub fn parse(text: [u8]) -> List<Entry> {
+  claim if succeeds { is_in_order(result) }
+
   var entries = List<Entry>(), line: Line = 0
   for bytes in text.split('\n') {
     line += 1

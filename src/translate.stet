@@ -1,7 +1,7 @@
 // Works out what a log's operations mean under the chosen rules: the changes that each is made of,
 // what each change needs, and when it becomes durable.
 import ./contents { Contents }
-import ./history { Change, ChangeId, Commit, History }
+import ./history { Change, ChangeId, Commit, Flush, History, honors }
 import ./log { BadLine, Entry, Line, Mistake, Offset, Operation, path_text }
 import ./rules { Rules }
 import ./tree { Edit, Node, NodeId, Slot, Tree }
@@ -28,12 +28,54 @@ type Translator {
   unflushed: Map<NodeId, List<ChangeId>> = Map(),  // What a flush of each node would make durable.
   shrinks: Map<NodeId, List<Shrink>> = Map(),
   removals: Map<NodeId, List<ChangeId>> = Map(),  // The changes that took a name from each node.
+  flushes: ProofOnly<List<Flush>> = proof_only([]),
+}
+  claim honors(@changes, @flushes) and every flush in @flushes { flush.line <= @line }
+
+  // No change escapes the next flush of a node that it edits.
+  claim every id, change in @changes {
+    change.durable_from <= @line or every each_edit in change.edits {
+      @unflushed.get(each_edit.node()) is some(ids) and ids.has(id)
+    }
+  }
+
+// Whether the line's flush or commit, if it has one, is among these.
+spec fn is_noted(entry: Entry, flushes: [Flush], commits: Map<Text, Line>) -> Bool {
+  match entry.operation {
+    :sync => flushes.has(Flush { line: entry.line, node: none })
+    :fsync(_) => any flush in flushes { flush.line == entry.line and flush.node is not none }
+    :commit(name) => commits.get(name) == entry.line
+    else => true
+  }
 }
 
 // Fails with a BadLine if an operation couldn't have succeeded.
 pub fn history_of(start: Tree, entries: [Entry], rules: Rules) -> History {
+  proved require log.is_in_order(entries)
+
+  // What a flush covers is durable from its line, and no flush or commit is left out.
+  claim if succeeds { honors(result.changes, result.flushes) }
+  claim if succeeds {
+    every entry in entries {
+      match entry.operation {
+        :sync => result.flushes.has(Flush { line: entry.line, node: none })
+        :fsync(_) => any flush in result.flushes {
+          flush.line == entry.line and flush.node is not none
+        }
+        :commit(name) =>
+          result.commits.has(Commit { line: entry.line, name }) and entry.line <= result.last_line
+        else => true
+      }
+    }
+  }
+
   var translator = Translator { rules, start, live: start }
-  for entry in entries {
+  for i, entry in entries {
+    invariant translator.line == if i == 0 { 0 } else { entries[i - 1].line }
+    invariant every done in entries[..i] {
+      done.line <= translator.line and is_noted(done, translator.flushes, translator.commits)
+    }
+
     translator.line = entry.line
     translator.perform(entry.operation) catch e {
       fail BadLine { line: entry.line, reason: e.reason }
@@ -44,6 +86,17 @@ pub fn history_of(start: Tree, entries: [Entry], rules: Rules) -> History {
 }
 
 fn Translator.perform(edit self, operation: Operation) {
+  claim @line == old @line and (old @flushes).is_prefix_of(@flushes)
+  claim every name, line in old @commits { @commits.get(name) == line }
+  claim if succeeds {
+    is_noted(Entry { line: @line, operation }, @flushes, @commits)
+  }
+
+  // An fsync is for what its path leads to just then.
+  claim if succeeds and operation is :fsync(path) {
+    @flushes == old @flushes + [Flush { line: @line, node: (old @live).node_at(path) }]
+  }
+
   match operation {
     :create(path) => @create(path, Node { mode: file_mode, body: :file(Contents.new()) })
     :mkdir(path) => @create(path, Node { mode: folder_mode, body: :folder(Map()) })
@@ -55,7 +108,7 @@ fn Translator.perform(edit self, operation: Operation) {
     :unlink(path) => @unlink(path)
     :rmdir(path) => @rmdir(path)
     :fsync(path) => @fsync(path)
-    :sync => for node in @unflushed.keys() { @flush(node) }
+    :sync => @sync()
     :commit(name) => @commit(name)
   }
 }
@@ -85,18 +138,34 @@ fn Translator.add_change(
 }
 
 fn Translator.fsync(edit self, path: [Text]) {
-  @flush(@node_at(path))
-  if @rules.has(:fsync_keeps_name) {
-    for id in @changes_along(path) { @make_durable(id, @line) }
+  node = @node_at(path)
+  make_durable(edit @changes, @unflushed.swap_remove(node) else [], @line)
+  @flushes = proof_only(@flushes + [Flush { line: @line, node }])
+  if @rules.has(:fsync_keeps_name) { make_durable(edit @changes, @changes_along(path), @line) }
+}
+
+fn Translator.sync(edit self) {
+  make_durable(edit @changes, @unflushed.values().flat_map(ids => ids), @line)
+  @unflushed.clear()
+  @flushes = proof_only(@flushes + [Flush { line: @line, node: none }])
+}
+
+// Whether the changes are the same, though some may be durable sooner.
+spec fn is_hastened(changes: [Change], before: [Change]) -> Bool {
+  changes.size == before.size and every id, change in changes {
+    change.line == before[id].line
+      and change.edits == before[id].edits
+      and change.durable_from <= before[id].durable_from
   }
 }
 
-fn Translator.flush(edit self, node: NodeId) {
-  for id in @unflushed.swap_remove(node) else [] { @make_durable(id, @line) }
-}
+fn make_durable(edit changes: List<Change>, ids: [ChangeId], from: Line) {
+  claim is_hastened(changes, old changes)
+  claim every id in ids { id < changes.size and changes[id].durable_from <= from }
 
-fn Translator.make_durable(edit self, id: ChangeId, from: Line) {
-  @changes[id].durable_from = min(@changes[id].durable_from, from)
+  for id in ids {
+    changes[id].durable_from = min(changes[id].durable_from, from)
+  }
 }
 
 fn Translator.commit(edit self, name: Str) {
@@ -110,7 +179,7 @@ fn Translator.commit(edit self, name: Str) {
 // A durable change can't be there without what it needs, so that's durable too.
 fn Translator.spread_durability(edit self) {
   for id in reverse 0..@changes.size {
-    for need in copy @changes[id].needs { @make_durable(need, @changes[id].durable_from) }
+    make_durable(edit @changes, copy @changes[id].needs, @changes[id].durable_from)
   }
 }
 
@@ -122,7 +191,7 @@ fn Translator.settle_removed_files(edit self) {
   for node, removals in copy @removals {
     if named.has(node) or @is_folder(node) { continue }
     gone_from = removals.map(id => @changes[id].durable_from).max() else panic("it lost a name")
-    for id in @unflushed_in(node) { @make_durable(id, gone_from) }
+    make_durable(edit @changes, @unflushed_in(node), gone_from)
   }
 }
 
@@ -132,12 +201,22 @@ fn Translator.finish(take self) -> History {
   commits = @commits.map((name, line) => Commit { line, name })
 
   // allow(slow-guard): a history is checked only once, and the proofs about cuts rest on that.
-  History { start: take @start, changes: take @changes, commits, last_line: @line }
+  History {
+    start: take @start,
+    changes: take @changes,
+    commits,
+    last_line: @line,
+    flushes: @flushes,
+  }
 }
 
 fn Translator.node_at(self, path: [Text]) -> NodeId {
+  claim if succeeds { result == @live.node_at(path) }
+
   var node = tree.top
   for depth, name in path {
+    invariant node == @live.node_at(path[..depth])
+
     if not @is_folder(node) { fail mistake(path[..depth], "isn't a folder") }
     node =
       @live.find(Slot { folder: node, name }) else fail mistake(path[..depth + 1], "doesn't exist")

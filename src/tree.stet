@@ -73,6 +73,13 @@ pub spec fn Tree.byte_at(self, file: NodeId, position: Int) -> u8 {
   }
 }
 
+// What a path leads to, from the top folder.
+pub spec fn Tree.node_at(self, path: [Text]) -> NodeId? {
+  name = path.last() else return top
+  folder = @node_at(path[..path.size - 1]) else return none
+  @name_at(Slot { folder, name })
+}
+
 // A name leads where the last edit to it says, or else where it did at the start.
 pub spec fn name_after(start: Tree, edits: [Edit], slot: Slot) -> NodeId? {
   last = edits.last() else return start.name_at(slot)
