@@ -44,13 +44,25 @@ pub data History {
   commits: List<Commit>,
   last_line: Line,
   flushes: ProofOnly<List<Flush>> = proof_only([]),
-} where is_consistent(changes)
+} where is_consistent(changes) and is_in_order(changes, last_line)
 
 // A change needs only earlier ones, which are durable by the time that it is.
 fn is_consistent(changes: [Change]) -> Bool {
   every id, change in changes {
     change.line < change.durable_from
       and change.needs.all(need => need < id and changes[need].durable_from <= change.durable_from)
+  }
+}
+
+fn is_in_order(changes: [Change], last_line: Line) -> Bool {
+  every id, change in changes {
+    change.line <= last_line and (id == 0 or changes[id - 1].line <= change.line)
+  }
+}
+
+pub proof fn lines_rise(history: History) {
+  claim every later, change in history.changes {
+    every id in 0..later { history.changes[id].line <= change.line }
   }
 }
 
@@ -76,6 +88,13 @@ pub fn History.cut(self, moment: Line, wanted: [Bool]) -> Cut {
 
   // No possible cut is out of reach.
   claim if @allows(moment, wanted) { result.kept == wanted }
+
+  // Just what's lost, for the search's proof.
+  claim every id, change in @changes {
+    result.kept[id]
+      == (change.durable_from <= moment
+        or (wanted[id] and change.line <= moment and change.needs.all(need => result.kept[need])))
+  }
 
   // What was flushed is there, and nothing is there from after the cut.
   claim every id, change in @changes {
@@ -105,11 +124,35 @@ pub proof fn flushed_changes_survive(history: History, moment: Line, kept: [Bool
   }
 }
 
+pub spec fn History.has_needs(self, kept: [Bool]) -> Bool {
+  kept.size == @changes.size
+    and every id, change in @changes { not kept[id] or change.needs.all(need => kept[need]) }
+}
+
+pub spec fn is_within(some_kept: [Bool], kept: [Bool]) -> Bool {
+  some_kept.size == kept.size and every id, is_kept in some_kept { not is_kept or kept[id] }
+}
+
 // Adds all that the wanted changes need.
 pub fn History.with_needs(self, take wanted: List<Bool>) -> List<Bool> {
+  // It adds nothing that a possible cut with those changes could lack.
+  claim every kept: List<Bool> {
+    if @has_needs(kept) and is_within(old wanted, kept) { is_within(result, kept) }
+  }
+
   for id, change in reverse @changes {
+    invariant every kept: List<Bool> {
+      if @has_needs(kept) and is_within(old wanted, kept) { is_within(wanted, kept) }
+    }
+
     if not wanted[id] { continue }
-    for need in change.needs { wanted[need] = true }
+    for need in change.needs {
+      invariant every kept: List<Bool> {
+        if @has_needs(kept) and is_within(old wanted, kept) { is_within(wanted, kept) and kept[id] }
+      }
+
+      wanted[need] = true
+    }
   }
 
   wanted
