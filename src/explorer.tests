@@ -39,8 +39,9 @@ fn explore_log(
 }
 
 test "a state that several cuts leave is tested once" {
-  expect explore_log("create g; unlink g; create g; unlink g", plenty, pass_slowly)
-    == Exploration { cuts: 5, states: 2, failed: 0, groups: [], coverage: :complete }
+  found = explore_log("create g; unlink g; create g; unlink g", plenty, pass_slowly)
+  expect (found.cuts, found.states, found.failed) == (5, 2, 0)
+  expect found.groups.is_empty() and found.coverage == :complete
   expect Lab.summary().0 == ["f=old", "f=old g="]
 }
 

@@ -37,11 +37,21 @@ pub fn group_failures<E>(
   grace: Duration,
   test: concurrent fn(Tree, Int) -> Outcome? fails E,
 ) -> List<Group> fails E {
+  claim tried.remembers(old tried)
+  claim if succeeds { result.is_empty() == tried.failures.is_empty() }
+
   kinds = Map.of(entries, entry => (entry.line, symptoms.without_numbers(entry.operation.kind())))
   var groups = List<Group>(), counted = Set<Fingerprint>(), canceled_at: MonotonicTime? = none
   while counted.size < tried.failures.size {
+    invariant tried.remembers(old tried)
+    invariant groups.is_empty() == counted.is_empty()
+      and (groups.is_empty() or not tried.failures.is_empty())
+
     pending = tried.failures.values().filter(failure => not counted.has(failure.state))
     for failure in pending.sorted_by(each_failure => each_failure.cost) {
+      invariant tried.remembers(old tried) and not tried.failures.is_empty()
+      invariant groups.is_empty() == counted.is_empty()
+
       if not tasks.yield_now() and canceled_at is none { canceled_at = Clock.monotonic() }
       if canceled_at is some(time) and Clock.monotonic() - time >= grace and not groups.is_empty() {
         return smallest_first(groups)

@@ -92,6 +92,9 @@ pub fn Search.is_finished(self) -> Bool { @waiting.is_empty() and @given_back.is
 
 // Notes that a cut from `next` wasn't tested after all.
 pub fn Search.give_back(edit self, history: History, cut: Cut) {
+  claim identical(@waiting, old @waiting) and @given_back.has(cut.moment)
+  claim every line, _ in old @given_back { @given_back.has(line) }
+
   keep_fewest(edit @given_back, cut.moment, skip_count(history, cut))
 }
 

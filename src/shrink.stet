@@ -17,7 +17,11 @@ pub fn shrink<E>(
   edit tried: Trials,
   test: concurrent fn(Tree, Int) -> Outcome? fails E,
 ) -> Shrunk fails E {
+  claim tried.remembers(old tried)
+
   loop {
+    invariant tried.remembers(old tried)
+
     match improve(history, failure, edit tried, test) {
       :smaller(smaller) => failure = smaller
       :smallest => return Shrunk { failure, is_finished: true }
@@ -34,10 +38,14 @@ fn improve<E>(
   edit tried: Trials,
   test: concurrent fn(Tree, Int) -> Outcome? fails E,
 ) -> Progress fails E {
+  claim tried.remembers(old tried)
+
   if failure.cost.lost_changes > 0 and tried.stop() is not none { return :stopped }
   cut = failure.cut(history)
   lost = history.lost(cut)
   for wave in guesses(history, lost).chunks(wave_size) {
+    invariant tried.remembers(old tried)
+
     cuts = wave.map(guess => guess.cut(history, cut, lost))
     for result in tried.test_all(history, cuts, test) {
       match result {

@@ -37,10 +37,34 @@ pub type Trials {
   budget: Budget,
   cuts_left: Size,
   began: MonotonicTime,
-  outcomes: Map<Fingerprint, Outcome> = Map(),
+  pub readonly outcomes: Map<Fingerprint, Outcome> = Map(),
   pub readonly cuts_tested: Size = 0,
   // For each state that failed, the cheapest failure that has been seen to leave it.
   pub readonly failures: Map<Fingerprint, Failure> = Map(),
+}
+
+// Whether a state with this outcome is wrong at some moment that the cut stands for.
+pub spec fn is_wrong(outcome: Outcome, history: History, cut: Cut) -> Bool {
+  outcome.fault is some(fault) and any moment in cut.moment..=history.last_line {
+    history.allows(moment, cut.kept) and fault.wrong_from() <= moment
+  }
+}
+
+pub fn fingerprint_after(history: History, cut: Cut) -> Fingerprint? {
+  history.state_after(cut).fingerprint()
+}
+
+// Whether the cut's state has been tested, and is among the failures if it's wrong.
+pub spec fn Trials.has_judged(self, history: History, cut: Cut) -> Bool {
+  fingerprint_after(history, cut) is some(state)
+    and @outcomes.get(state) is some(outcome)
+    and (@failures.has(state) or not is_wrong(outcome, history, cut))
+}
+
+// Whether no outcome has changed, and no failure been forgotten.
+pub spec fn Trials.remembers(self, earlier: Trials) -> Bool {
+  (every state, outcome in earlier.outcomes { @outcomes.get(state) == outcome })
+    and every state, _ in earlier.failures { @failures.has(state) }
 }
 
 pub fn Trials.new(budget: Budget) -> Trials {
@@ -73,18 +97,33 @@ pub fn Trials.test_all<E>(
   cuts: [Cut],
   test: concurrent fn(Tree, Int) -> Outcome? fails E,
 ) -> List<Result> fails E {
+  claim @remembers(old self)
+  claim if succeeds {
+    result.size == cuts.size
+      and every i, cut in cuts { result[i] is :untested or @has_judged(history, cut) }
+  }
+
   count = min(cuts.size, @cuts_left)
   @cuts_left -= count
   visits = with Batch = Claims {} {
     tasks.map_index(count, max_tasks: @budget.jobs, i => @visit(history, cuts[i], i, test))
   }
 
+  prove every i, visit in visits {
+    if visit is some((state, _)) { fingerprint_after(history, cuts[i]) == state }
+  }
+
   for visit in visits {
-    if visit is some((state, some(outcome))) { @outcomes[state] = outcome }
+    invariant @remembers(old self)
+
+    if visit is some((state, some(outcome))) { _ = @outcomes.get_or_insert(state, outcome) }
   }
 
   var results = List.filled(cuts.size, Result.untested)
   for i, visit in visits {
+    invariant @remembers(old self)
+    invariant every j, done in results { done is :untested or @has_judged(history, cuts[j]) }
+
     if visit is some((state, _)) { results[i] = @record(history, cuts[i], state) }
   }
 
@@ -107,6 +146,8 @@ fn Trials.visit<E>(
   number: Int,
   test: concurrent fn(Tree, Int) -> Outcome? fails E,
 ) -> (Fingerprint, Outcome?)? fails E {
+  claim if succeeds and result is some((state, _)) { fingerprint_after(history, cut) == state }
+
   if @halt() is not none { return none }
 
   // A large state takes long enough to hold up the other tasks, which are timing their commands.
@@ -121,6 +162,11 @@ fn Trials.visit<E>(
 }
 
 fn Trials.record(edit self, history: History, cut: Cut, state: Fingerprint) -> Result {
+  claim @remembers(old self)
+  claim result is :untested
+    or (@outcomes.get(state) is some(known)
+      and (@failures.has(state) or not is_wrong(known, history, cut)))
+
   outcome = @outcomes.get(state) else return :untested
   @cuts_tested += 1
   fault = outcome.fault else return :passed
