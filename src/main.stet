@@ -133,6 +133,15 @@ fn rebuild_command(start: Path, log_path: Path, chosen: Rules) -> Text {
 }
 
 fn explore(start: Path, log_path: Path, options: Explore, chosen: Rules) -> u8 {
+  // The exit code and the printed report both come from what the search found.
+  claim if succeeds {
+    any explorer.explore returned found {
+      result == exit_code(found) and any report.text(_, _, shown, _) returned text {
+        identical(shown, found) and io.write_stdout(system.raw_name_bytes(text)) returned _
+      }
+    }
+  }
+
   commands = options.commands()
   keep_outside(start, io.temp_folder())
   entries = log.parse(io.read(log_path))
@@ -154,6 +163,9 @@ fn explore(start: Path, log_path: Path, options: Explore, chosen: Rules) -> u8 {
 }
 
 fn exit_code(found: explorer.Exploration) -> u8 {
+  claim (result == 0) == (found.groups.is_empty() and found.coverage is :complete)
+  claim (result == 1) == not found.groups.is_empty()
+
   if not found.groups.is_empty() { return exit_failures }
   if found.coverage is :complete { exit_passed } else { exit_incomplete }
 }
@@ -171,6 +183,10 @@ fn run(options: Options) -> u8 {
 }
 
 fn main() -> u8 {
+  // Nothing turns a search's exit code, or its trouble, into success.
+  claim every explore returned code { result == code }
+  claim result == 2 or explore never failed
+
   options = cli.read<Options>("powercut") catch e { return cli.report(e) }
   run(options) catch failure {
     message = match failure {

@@ -16,8 +16,13 @@ const max_output_lines = 6
 
 // `rebuild_command` lacks only a case and a folder.
 pub fn text(history: History, entries: [Entry], found: Exploration, rebuild_command: Str) -> Text {
+  claim every group in found.groups { result.contains(fault_text(group.example.fault)) }
+  claim result.ends_with(coverage_text(history, found.coverage))
+
   var out = ""
   for i, group in found.groups {
+    invariant every done in found.groups[..i] { out.contains(fault_text(done.example.fault)) }
+
     out.add("Failure {i + 1}: {fault_text(group.example.fault)}")
     out.add(" ({group.states.with_noun("state", "states")} like this)\n")
     out.add(group_text(history, entries, group))
@@ -143,6 +148,8 @@ table stop_text(stop: Stop) -> Str {
 }
 
 fn coverage_text(history: History, coverage: Coverage) -> Text {
+  claim result.starts_with(if coverage is :complete { "Complete" } else { "INCOMPLETE" })
+
   :partial(stop, gaps) = coverage else return "Complete: every possible state was tested.\n"
   var out = "INCOMPLETE: the search {stop_text(stop)}. Unexplored, by the line of a cut's newest surviving change:\n"
   for skips in Set.of(gaps.map(gap => gap.skips)).keys().sorted() {

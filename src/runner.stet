@@ -44,6 +44,12 @@ pub fn test_state(
   top: Path,
   number: Int,
 ) -> Outcome? {
+  claim if succeeds and result is some(given) {
+    any build_and_run returned found { found == given }
+  }
+
+  claim scratch.remove_place(top, number) called
+
   outcome = build_and_run(state, commits, commands, scratch.place(top, number)) catch e {
     scratch.remove_place(top, number)
     if tasks.is_canceled() { return none }
@@ -57,6 +63,19 @@ pub fn test_state(
 }
 
 fn build_and_run(state: Tree, commits: [Commit], commands: Commands, place: Path) -> Outcome {
+  // A state has no fault only if `judge` found none, from how both commands really ended.
+  claim if succeeds and not (result.fault is some(:broke(_, _))) {
+    run.calls.size == 2 and every run returned ended { ended.ending is :exited(0) }
+  }
+
+  claim if succeeds and not (result.fault is some(:broke(_, _))) {
+    any verdict.judge(_, _, judged, found) returned fault {
+      result.fault == fault
+        and judged == commits
+        and any Findings.finish returned named { named == found }
+    }
+  }
+
   io.make_folders("{place}/state", durable: false)
   io.make_folders("{place}/tmp", durable: false)
   folders.build(state, io.Folder.open_to_edit("{place}/state"))
