@@ -98,6 +98,12 @@ pub fn Trials.test_all<E>(
   test: concurrent fn(Tree, Int) -> Outcome? fails E,
 ) -> List<Result> fails E {
   claim @remembers(old self)
+
+  // An outcome is only ever what `test` said of a state with that fingerprint.
+  claim if succeeds {
+    every state, outcome in @outcomes { (old @outcomes).has(state) or was_tested(state, outcome) }
+  }
+
   claim if succeeds {
     result.size == cuts.size
       and every i, cut in cuts { result[i] is :untested or @has_judged(history, cut) }
@@ -113,8 +119,15 @@ pub fn Trials.test_all<E>(
     if visit is some((state, _)) { fingerprint_after(history, cuts[i]) == state }
   }
 
+  prove every visit in visits {
+    if visit is some((state, some(outcome))) { was_tested(state, outcome) }
+  }
+
   for visit in visits {
     invariant @remembers(old self)
+    invariant every state, outcome in @outcomes {
+      (old @outcomes).has(state) or was_tested(state, outcome)
+    }
 
     if visit is some((state, some(outcome))) { _ = @outcomes.get_or_insert(state, outcome) }
   }
@@ -122,6 +135,10 @@ pub fn Trials.test_all<E>(
   var results = List.filled(cuts.size, Result.untested)
   for i, visit in visits {
     invariant @remembers(old self)
+    invariant every state, outcome in @outcomes {
+      (old @outcomes).has(state) or was_tested(state, outcome)
+    }
+
     invariant every j, done in results { done is :untested or @has_judged(history, cuts[j]) }
 
     if visit is some((state, _)) { results[i] = @record(history, cuts[i], state) }
@@ -147,6 +164,7 @@ fn Trials.visit<E>(
   test: concurrent fn(Tree, Int) -> Outcome? fails E,
 ) -> (Fingerprint, Outcome?)? fails E {
   claim if succeeds and result is some((state, _)) { fingerprint_after(history, cut) == state }
+  claim if succeeds and result is some((state, some(outcome))) { was_tested(state, outcome) }
 
   if @halt() is not none { return none }
 
@@ -157,8 +175,24 @@ fn Trials.visit<E>(
     (Frozen.of(left), hash)
   })
 
+  prove state.value.fingerprint() == fingerprint
   is_new = not @outcomes.has(fingerprint) and Batch.take_on(fingerprint)
-  (fingerprint, if is_new { test(state.value, number) } else { none })
+  (fingerprint, if is_new { run_test(state.value, number, test) } else { none })
+}
+
+// A claim can't name the calls of `test` itself.
+fn run_test<E>(
+  state: Tree,
+  number: Int,
+  test: concurrent fn(Tree, Int) -> Outcome? fails E,
+) -> Outcome? fails E {
+  test(state, number)
+}
+
+spec fn was_tested(fingerprint: Fingerprint, outcome: Outcome) -> Bool {
+  any run_test(state, _, _) returned given {
+    given == outcome and state.fingerprint() == fingerprint
+  }
 }
 
 fn Trials.record(edit self, history: History, cut: Cut, state: Fingerprint) -> Result {
