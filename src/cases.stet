@@ -2,7 +2,7 @@
 //
 // "12:3,5-7,9.2-4" is a cut after line 12 that loses line 3, lines 5 to 7, and parts 2 to 4 of
 // line 9.
-import ./history { ChangeId, Cut, History }
+import ./history { ChangeId, Cut, History, lines_rise }
 import ./log { Line }
 
 pub data Case { moment: Line, losses: List<Loss> }
@@ -16,23 +16,85 @@ pub table Refusal | message: Str {
   impossible      | "no power cut can leave that under these rules"
 }
 
+// Where the changes of this line, or else of a later one, start.
+spec fn start_of(history: History, line: Int) -> Int {
+  claim 0 <= result <= history.changes.size
+  claim every id, change in history.changes { (id < result) == (change.line < line) } by {
+    lines_rise(history)
+  }
+
+  history.changes.find_where(change => change.line >= line) else history.changes.size
+}
+
+spec fn Loss.start(self, history: History) -> Int {
+  match self {
+    :lines(first, _) => start_of(history, first)
+    :parts(line, first, _) => start_of(history, line) + first - 1
+  }
+}
+
+spec fn Loss.end(self, history: History) -> Int {
+  match self {
+    :lines(_, last) => start_of(history, last + 1)
+    :parts(line, _, last) => start_of(history, line) + last
+  }
+}
+
+// Whether the loss is of some changes that were made by then.
+spec fn Loss.is_before(self, history: History, moment: Line) -> Bool {
+  @start(history) < @end(history) and match self {
+    :lines(_, last) => last <= moment
+    :parts(line, first, _) =>
+      line <= moment and 1 <= first and @end(history) <= start_of(history, line + 1)
+  }
+}
+
+spec fn is_lost(losses: [Loss], history: History, id: Int) -> Bool {
+  any loss in losses { loss.start(history) <= id < loss.end(history) }
+}
+
+// Whether the case's losses are just what a cut with these changes has lost.
+spec fn Case.describes(self, history: History, kept: [Bool]) -> Bool {
+  kept.size == history.changes.size
+    and (every loss in @losses { loss.is_before(history, @moment) })
+    and every id, change in history.changes {
+      kept[id] == (change.line <= @moment and not is_lost(@losses, history, id))
+    }
+}
+
 // Returns where the changes of lines `first` to `last` start and end.
 pub fn changes_in(history: History, first: Line, last: Line) -> (ChangeId, ChangeId) {
+  claim result.0 == start_of(history, first) and result.1 == start_of(history, last + 1)
+
   start = history.changes.partition_point(change => change.line < first)
   (start, history.changes.partition_point(change => change.line <= last))
 }
 
 pub fn case_of(history: History, cut: Cut) -> Case {
-  var losses = List<Loss>()
-  for lost in history.lost(cut).chunks_by(id => history.changes[id].line) {
-    line = history.changes[lost[0]].line
+  claim result.moment == cut.moment
+  claim if history.allows(cut.moment, cut.kept) { result.describes(history, cut.kept) }
+
+  var losses = List<Loss>(), id: ChangeId = 0
+  while id < history.changes.size and history.changes[id].line <= cut.moment {
+    invariant id <= start_of(history, cut.moment + 1)
+    invariant every loss in losses { loss.is_before(history, cut.moment) }
+    invariant every other in 0..history.changes.size {
+      is_lost(losses, history, other) == (other < id and cut.kept.get(other) == false)
+    }
+
+    if cut.kept[id] {
+      id += 1
+      continue
+    }
+
+    line = history.changes[id].line
     (start, end) = changes_in(history, line, line)
-    if lost.size == end - start {
+    if id == start and not cut.kept[start..end].has(true) {
       add_loss(edit losses, history, :lines(line, line))
+      id = end
     } else {
-      for id in lost {
-        add_loss(edit losses, history, :parts(line, id - start + 1, id - start + 1))
-      }
+      add_loss(edit losses, history, :parts(line, id - start + 1, id - start + 1))
+      id += 1
     }
   }
 
@@ -41,6 +103,17 @@ pub fn case_of(history: History, cut: Cut) -> Case {
 
 // Joins the loss to the one before, if it's of the same kind and nothing was kept between them.
 fn add_loss(edit losses: List<Loss>, history: History, loss: Loss) {
+  claim every moment: Line {
+    if loss.is_before(history, moment)
+        and (every earlier in old losses { earlier.is_before(history, moment) }) {
+      (every each_loss in losses { each_loss.is_before(history, moment) })
+        and every id in 0..history.changes.size {
+          is_lost(losses, history, id)
+            == (is_lost(old losses, history, id) or loss.start(history) <= id < loss.end(history))
+        }
+    }
+  }
+
   previous = losses.last() else return losses.push(loss)
   if previous.changes(history).1 != loss.changes(history).0 { return losses.push(loss) }
   match (previous, loss) {
@@ -52,6 +125,8 @@ fn add_loss(edit losses: List<Loss>, history: History, loss: Loss) {
 }
 
 fn Loss.changes(self, history: History) -> (ChangeId, ChangeId) {
+  claim result.0 == @start(history) and result.1 == @end(history)
+
   match self {
     :lines(first, last) => changes_in(history, first, last)
     :parts(line, first, last) => {
@@ -62,6 +137,8 @@ fn Loss.changes(self, history: History) -> (ChangeId, ChangeId) {
 }
 
 fn Loss.fits(self, history: History, moment: Line) -> Bool {
+  claim result == @is_before(history, moment)
+
   match self {
     :lines(first, last) => {
       (start, end) = changes_in(history, first, last)
@@ -75,9 +152,24 @@ fn Loss.fits(self, history: History, moment: Line) -> Bool {
 }
 
 pub fn Case.cut(self, history: History) -> Cut {
+  // It's just the cut that the case describes, and is only refused if there's no such cut.
+  claim if succeeds {
+    result.moment == @moment and @describes(history, result.kept)
+  }
+
+  claim every described: List<Bool> {
+    if @moment <= history.last_line
+        and @describes(history, described)
+        and history.allows(@moment, described) {
+      succeeds and result.kept == described
+    }
+  }
+
   if @moment > history.last_line { fail Refusal.not_in_log }
   var kept = history.changes.map(change => change.line <= @moment)
-  for loss in @losses {
+  for i, loss in @losses {
+    invariant Case { moment: @moment, losses: @losses[..i] }.describes(history, kept)
+
     if not loss.fits(history, @moment) { fail Refusal.not_in_log }
     (start, end) = loss.changes(history)
     kept[start..end].fill(false)
@@ -85,6 +177,11 @@ pub fn Case.cut(self, history: History) -> Cut {
 
   if not history.allows(@moment, kept) { fail Refusal.impossible }
   history.cut(@moment, kept)
+}
+
+pub proof fn case_gives_its_cut(history: History, cut: Cut) {
+  require history.allows(cut.moment, cut.kept) and cut.moment <= history.last_line
+  claim if case_of(history, cut) returns case { case.cut(history) == cut }
 }
 
 pub fn Case.text(self) -> Text {
