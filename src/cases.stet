@@ -5,6 +5,8 @@
 import ./history { ChangeId, Cut, History, lines_rise }
 import ./log { Line }
 
+part cases_proof
+
 pub data Case { moment: Line, losses: List<Loss> }
 
 // Parts are counted from 1.
@@ -16,50 +18,12 @@ pub table Refusal | message: Str {
   impossible      | "no power cut can leave that under these rules"
 }
 
-// Where the changes of this line, or else of a later one, start.
-spec fn start_of(history: History, line: Int) -> Int {
-  claim 0 <= result <= history.changes.size
-  claim every id, change in history.changes { (id < result) == (change.line < line) } by {
-    lines_rise(history)
+// A cut's case, printed and read back, gives the same cut.
+pub proof fn case_gives_its_cut(history: History, cut: Cut) {
+  require history.allows(cut.moment, cut.kept) and cut.moment <= history.last_line
+  claim if case_of(history, cut) returns case {
+    if case.text() returns text { parse(text).cut(history) == cut }
   }
-
-  history.changes.find_where(change => change.line >= line) else history.changes.size
-}
-
-spec fn Loss.start(self, history: History) -> Int {
-  match self {
-    :lines(first, _) => start_of(history, first)
-    :parts(line, first, _) => start_of(history, line) + first - 1
-  }
-}
-
-spec fn Loss.end(self, history: History) -> Int {
-  match self {
-    :lines(_, last) => start_of(history, last + 1)
-    :parts(line, _, last) => start_of(history, line) + last
-  }
-}
-
-// Whether the loss is of some changes that were made by then.
-spec fn Loss.is_before(self, history: History, moment: Line) -> Bool {
-  @start(history) < @end(history) and match self {
-    :lines(_, last) => last <= moment
-    :parts(line, first, _) =>
-      line <= moment and 1 <= first and @end(history) <= start_of(history, line + 1)
-  }
-}
-
-spec fn is_lost(losses: [Loss], history: History, id: Int) -> Bool {
-  any loss in losses { loss.start(history) <= id < loss.end(history) }
-}
-
-// Whether the case's losses are just what a cut with these changes has lost.
-spec fn Case.describes(self, history: History, kept: [Bool]) -> Bool {
-  kept.size == history.changes.size
-    and (every loss in @losses { loss.is_before(history, @moment) })
-    and every id, change in history.changes {
-      kept[id] == (change.line <= @moment and not is_lost(@losses, history, id))
-    }
 }
 
 // Returns where the changes of lines `first` to `last` start and end.
@@ -179,18 +143,20 @@ pub fn Case.cut(self, history: History) -> Cut {
   history.cut(@moment, kept)
 }
 
-pub proof fn case_gives_its_cut(history: History, cut: Cut) {
-  require history.allows(cut.moment, cut.kept) and cut.moment <= history.last_line
-  claim if case_of(history, cut) returns case { case.cut(history) == cut }
+pub fn Case.text(self) -> Text {
+  claim result == @spelling()
+
+  words = @losses.map(loss => loss.text())
+  if words.is_empty() { "{@moment}" } else { "{@moment}:{words.join(",")}" }
 }
 
-pub fn Case.text(self) -> Text {
-  words = @losses.map(loss => match loss {
+fn Loss.text(self) -> Text {
+  claim result == @spelling()
+
+  match self {
     :lines(first, last) => range_text(first, last)
     :parts(line, first, last) => "{line}.{range_text(first, last)}"
-  })
-
-  if words.is_empty() { "{@moment}" } else { "{@moment}:{words.join(",")}" }
+  }
 }
 
 pub fn range_text(first: Int, last: Int) -> Text {
@@ -198,12 +164,27 @@ pub fn range_text(first: Int, last: Int) -> Text {
 }
 
 pub fn parse(text: Str) -> Case {
+  claim every case: Case {
+    if text == case.spelling() { succeeds and result == case }
+  } by {
+    case_splits(case)
+  }
+
   (moment, rest) = text.cut(':')
   losses = if rest is some(list) { list.split(',').map(word => parse_loss(word)) } else { [] }
   Case { moment: parse_number(moment), losses }
 }
 
 fn parse_loss(word: Str) -> Loss {
+  claim every loss: Loss {
+    if word == loss.spelling() { succeeds and result == loss }
+  } by {
+    loss_splits(loss)
+    match loss {
+      :lines(first, last) | :parts(_, first, last) => range_splits(first, last)
+    }
+  }
+
   (head, parts) = word.cut('.')
   (from, to) = (parts else head).cut('-')
   (first, last) = (parse_number(from), parse_number(to else from))
@@ -211,6 +192,12 @@ fn parse_loss(word: Str) -> Loss {
 }
 
 fn parse_number(text: Str) -> Size {
+  claim every number: Size {
+    if text == decimal(number) { succeeds and result == number }
+  } by {
+    number_is_plain(number)
+  }
+
   digits = text.parse_digits(10) else fail Refusal.malformed
   Size.of(digits) else fail Refusal.malformed
 }

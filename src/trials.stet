@@ -197,6 +197,10 @@ spec fn was_tested(fingerprint: Fingerprint, outcome: Outcome) -> Bool {
 
 fn Trials.record(edit self, history: History, cut: Cut, state: Fingerprint) -> Result {
   claim @remembers(old self)
+  claim if result is :failed(found) {
+    found.state == state and found.case.describes(history, cut.kept)
+  }
+
   claim result is :untested
     or (@outcomes.get(state) is some(known)
       and (@failures.has(state) or not is_wrong(known, history, cut)))
