@@ -1,9 +1,19 @@
 // A slow, plain version of the persistence rules, written from README.md. It compares each pair of
 // disk updates and tries every subset, and it calls none of the code that it checks.
 import random
+import ./cases
+import ./explorer { Exploration }
+import ./findings { Findings }
 import ./helpers { sketch, visible }
+import ./history { History }
+import ./log
 import ./rules { Rule }
+import ./runner { Outcome }
 import ./search { Search }
+import ./translate
+import ./tree { Node, Slot }
+import ./trials { Budget }
+import ./verdict
 
 const sector = 2
 const max_updates = 9
@@ -31,6 +41,7 @@ type Step =
   | remove(Place)
   | fsync(Place?)
   | sync
+  | commit
 
 type Name = (Int, Text)  // A folder's number, and a name in it.
 
@@ -121,6 +132,7 @@ type Model {
   lines: List<Text> = [],
   updates: List<Update> = [],
   flushes: List<Flush> = [],
+  commit_lines: List<Int> = [],  // Each is named c and its line.
 }
 
 fn Model.add(edit self, update: Update) {
@@ -182,6 +194,10 @@ fn Model.perform(edit self, step: Step) -> Text? {
     :sync => {
       @flushes.push(Flush { line, node: none, path: [] })
       "sync"
+    }
+    :commit => {
+      @commit_lines.push(line)
+      "commit c{line}"
     }
   }
 }
@@ -299,22 +315,7 @@ fn Model.outcomes(self) -> Set<(Int, Text)> {
   outcomes
 }
 
-// The real code's log starts with two more lines, which make the folder d.
-fn explored(lines: [Text], chosen: [Rule]) -> Set<(Int, Text)> {
-  rule_list = "weakest{chosen.map(rule => ",{rule.word}").join("")}"
-  history = helpers.history_of("mkdir d; sync; {lines.join(";")}", rule_list)
-  var search = Search(history), outcomes = Set<(Int, Text)>()
-  while search.next(history) is some(cut) {
-    state = sketch(history.state_after(cut))
-    for moment in max(cut.moment, 2)..=history.last_moment(cut) {
-      outcomes.add((moment - 2, state))
-    }
-  }
-
-  outcomes
-}
-
-fn compare(steps: [Step], chosen: [Rule]) {
+fn Model.of(steps: [Step], chosen: [Rule]) -> Model {
   var model = Model { rules: Set.of(chosen) }
   for step in steps {
     var longer = copy model
@@ -323,7 +324,32 @@ fn compare(steps: [Step], chosen: [Rule]) {
     if longer.updates.size <= max_updates { model = longer }
   }
 
-  (found, expected) = (explored(model.lines, chosen), model.outcomes())
+  model
+}
+
+// From here on, the real code is set beside the model.
+fn Model.entries(self) -> List<log.Entry> { log.parse(@lines.join("\n")) }
+
+fn Model.real_history(self) -> History {
+  var start = helpers.tree_of([("f", "old")])
+  folder = start.add(Node { mode: 0o755, body: :folder(Map()) })
+  start.apply(:bind(Slot { folder: tree.top, name: "d" }, folder))
+  translate.history_of(start, @entries(), rules.Rules { chosen: @rules, sector_size: sector })
+}
+
+fn explored(history: History) -> Set<(Int, Text)> {
+  var search = Search(history), outcomes = Set<(Int, Text)>()
+  while search.next(history) is some(cut) {
+    state = sketch(history.state_after(cut))
+    for moment in cut.moment..=history.last_moment(cut) { outcomes.add((moment, state)) }
+  }
+
+  outcomes
+}
+
+fn compare(steps: [Step], chosen: [Rule]) {
+  model = Model.of(steps, chosen)
+  (found, expected) = (explored(model.real_history()), model.outcomes())
   expect (model.lines, found.keys().sorted()) == (model.lines, expected.keys().sorted())
 }
 
@@ -335,8 +361,8 @@ test "the states at each moment are just those that the rules allow" (
 }
 
 // Most generated steps would fail, so this draws many more of them.
-test "the same goes for busy logs" (seed: u64, chosen: List<Rule>) {
-  var rng = random.new(seed), steps = List<Step>()
+fn busy_steps(edit rng: random.Rng) -> List<Step> {
+  var steps = List<Step>()
   for _ in 0..30 {
     (one, other) = (Place.all[rng.below(Place.all.size)], Place.all[rng.below(Place.all.size)])
     steps.push(match rng.below(12) {
@@ -351,5 +377,51 @@ test "the same goes for busy logs" (seed: u64, chosen: List<Rule>) {
     })
   }
 
-  compare(steps, chosen.first_items(2))
+  steps
+}
+
+test "the same goes for busy logs" (seed: u64, chosen: List<Rule>) {
+  var rng = random.new(seed)
+  compare(busy_steps(edit rng), chosen.first_items(2))
+}
+
+// Explores with a store that exits happily, but has lost one line's commit in each of `damaged`.
+fn Model.explore_losing(self, lost_line: Int, damaged: Set<Text>) -> Exploration {
+  history = @real_history()
+  explorer.explore(history, @entries(), Budget { jobs: 3, max_cuts: 100_000 }, (state, _) => {
+    is_damaged = damaged.has(sketch(state))
+    var findings = Findings(history.commits)
+    for line in @commit_lines {
+      if line != lost_line or not is_damaged { findings.add("has c{line}\n") }
+    }
+
+    Outcome { fault: verdict.judge(:exited(0), :exited(0), history.commits, findings.finish()) }
+  })
+}
+
+test "a missing commit fails just the states that can be left once it's acknowledged" (
+  seed: u64,
+  chosen: List<Rule>,
+) {
+  var rng = random.new(seed), steps = busy_steps(edit rng)
+  for _ in 0..3 { steps.insert(rng.below(steps.size + 1), :commit) }
+  model = Model.of(steps, chosen.first_items(2))
+  outcomes = model.outcomes()
+  line = model.commit_lines[rng.below(3)]
+  too_late = Set.of(outcomes.filter(((moment, _)) => moment >= line).map(pair => pair.1))
+  in_time = Set.of(outcomes.map(pair => pair.1)).difference(too_late)
+
+  harmless = model.explore_losing(line, in_time)
+  expect harmless.coverage == :complete and harmless.groups.is_empty()
+
+  victim = too_late.keys()[rng.below(too_late.size)]
+  harmful = model.explore_losing(line, Set.of([victim]))
+  expect not harmful.groups.is_empty()
+  history = model.real_history()
+  for group in harmful.groups {
+    cut = cases.parse(group.example.case.text()).cut(history)
+    expect group.example.fault is :lost(commit) and commit.name == "c{line}"
+    expect sketch(history.state_after(cut)) == victim
+    expect cut.moment >= line and outcomes.has((cut.moment, victim))
+  }
 }
