@@ -43,7 +43,7 @@ Options is cli.Cli {
 type Subcommand =
   // test every state that a cut could leave
   | explore(start: cli.File, log: cli.File, Explore)
-  // build one state in a new folder
+  // build one state in a new folder (a case of - is read from standard input)
   | rebuild(start: cli.File, log: cli.File, case: Text, out: cli.File)
   | rules  // list the rules and presets
 
@@ -82,7 +82,8 @@ fn keep_outside(start: Path, place: Path) {
 fn rebuild(start: Path, log_path: Path, case: Str, out: Path, chosen: Rules) {
   keep_outside(start, out)
   history = translate.history_of(folders.read(start), log.parse(io.read(log_path)), chosen)
-  state = history.state_after(cases.parse(case).cut(history))
+  case_text = if case == "-" { io.read_stdin().trim().utf8_lossy() } else { case }
+  state = history.state_after(cases.parse(case_text).cut(history))
   (_, signal) = sockets.until_signal(stop_signals, cleanup_time, () => {
     file_details.make_folder(out, 0o700, durable: false)
     folders.build(state, io.Folder.open_to_edit(out)) catch e {

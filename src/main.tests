@@ -33,6 +33,13 @@ test "rebuilds a case" {
   })
 }
 
+test "reads a case from standard input" {
+  with_tool(() => {
+    expect run_command("rebuild start log - early", input: "3:3\n") == CommandResult {}
+    expect read_file("early/data") == "one" and read_file("early/new") == "two"
+  })
+}
+
 test "doesn't rebuild what the rules forbid" {
   with_tool(() => {
     expect run_command("rebuild start log 5:2 out --rules journaled")

@@ -14,6 +14,8 @@ import ./verdict { Ending, Fault }
 const max_listed = 20
 const max_output_lines = 6
 
+const max_argument_bytes = (128 << 10) - 1  // The most that Linux passes to a program in one.
+
 // `rebuild_command` lacks only a case and a folder.
 pub fn text(history: History, entries: [Entry], found: Exploration, rebuild_command: Str) -> Text {
   claim every group in found.groups { result.contains(fault_text(group.example.fault)) }
@@ -26,7 +28,9 @@ pub fn text(history: History, entries: [Entry], found: Exploration, rebuild_comm
     out.add("Failure {i + 1}: {fault_text(group.example.fault)}")
     out.add(" ({group.states.with_noun("state", "states")} like this)\n")
     out.add(group_text(history, entries, group))
-    out.add("  Rebuild: {rebuild_command} {group.example.case.text()} failure-{i + 1}\n\n")
+    out.add(
+      "  Rebuild: {with_case(rebuild_command, group.example.case.text())} failure-{i + 1}\n\n"
+    )
   }
 
   failed = found.failed
@@ -41,6 +45,11 @@ pub fn text(history: History, entries: [Entry], found: Exploration, rebuild_comm
   out.add(" from {found.cuts.with_noun("cut", "cuts")}: ")
   out.add(if failed == 0 { "none failed.\n" } else { "{failed.with_commas()} failed.\n" })
   out + coverage_text(history, found.coverage)
+}
+
+// The shell's own echo can take a case of any size.
+fn with_case(command: Str, case: Str) -> Text {
+  if case.size <= max_argument_bytes { "{command} {case}" } else { "echo {case} | {command} -" }
 }
 
 fn fault_text(fault: Fault) -> Text {

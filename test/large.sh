@@ -28,3 +28,12 @@ expect_exit 1 explore start loose.log --max-cuts 200 --recover true --check '
 expect_same "$(grep -c ^Failure out)" 1
 expect_text out "1 lost operation, shrunk until none can be put back"
 expect_text out "    line 778: write table"
+
+# A failure that loses every other part of a large write has a case that's too long for an argument.
+mkdir empty
+printf 'create f\nfsync .\nwrite f 0 "x" * 100000\n' > torn.log
+expect_exit 1 explore empty torn.log --sector 1 --max-cuts 20 --recover true \
+  --check 'test ! -e f || test "$(tr -d x < f | wc -c)" -lt 60000'
+expect_text out "Rebuild: echo 3:3."
+sed -n 's/^  Rebuild: //p' out | sh -e
+[ "$(tr -d x < failure-1/f | wc -c)" -ge 60000 ] || die "the rebuilt state doesn't fail"
