@@ -40,7 +40,6 @@ pub fn case_of(history: History, cut: Cut) -> Case {
 
   var losses = List<Loss>(), id: ChangeId = 0
   while id < history.changes.size and history.changes[id].line <= cut.moment {
-    invariant id <= start_of(history, cut.moment + 1)
     invariant every loss in losses { loss.is_before(history, cut.moment) }
     invariant every other in 0..history.changes.size {
       is_lost(losses, history, other) == (other < id and cut.kept.get(other) == false)
@@ -194,8 +193,6 @@ fn parse_loss(word: Str) -> Loss {
 fn parse_number(text: Str) -> Size {
   claim every number: Size {
     if text == decimal(number) { succeeds and result == number }
-  } by {
-    number_is_plain(number)
   }
 
   digits = text.parse_digits(10) else fail Refusal.malformed

@@ -68,20 +68,10 @@ spec fn Case.spelling(self) -> [u8] {
   }
 }
 
-proof fn number_is_plain(number: Size) {
-  claim decimal(number).parse_digits(10) == number
-  claim every byte in decimal(number) { '0' <= byte <= '9' }
-
-  number_reads_back(number, 0)
-}
-
 proof fn range_splits(first: Size, last: Size) {
   claim not range_spelling(first, last).has('.') and not range_spelling(first, last).has(',')
   claim range_spelling(first, last).cut('-').0 == decimal(first)
   claim (range_spelling(first, last).cut('-').1 else decimal(first)) == decimal(last)
-
-  number_is_plain(first)
-  number_is_plain(last)
 }
 
 proof fn loss_splits(loss: Loss) {
@@ -93,28 +83,7 @@ proof fn loss_splits(loss: Loss) {
       and loss.spelling().cut('.').1 == range_spelling(first, last)
   }
 
-  match loss {
-    :lines(first, last) => range_splits(first, last)
-    :parts(line, first, last) => {
-      number_is_plain(line)
-      range_splits(first, last)
-    }
-  }
-}
-
-proof fn list_splits(losses: [Loss]) {
-  require not losses.is_empty()
-  claim list_spelling(losses).parts(',') == losses.map(loss => loss.spelling())
-
-  (earlier, last) = (losses[..losses.size - 1], losses[losses.size - 1])
-  loss_splits(last)
-  if earlier.is_empty() {
-    parts_one(last.spelling(), ',')
-  } else {
-    list_splits(earlier)
-    prove list_spelling(losses) == list_spelling(earlier) + [','] + last.spelling()
-    parts_join(list_spelling(earlier), ',', last.spelling())
-  }
+  if loss is :lines(first, last) { range_splits(first, last) }
 }
 
 proof fn case_splits(case: Case) {
@@ -125,7 +94,4 @@ proof fn case_splits(case: Case) {
     case.spelling().cut(':').1 is some(list)
       and list.parts(',') == case.losses.map(loss => loss.spelling())
   }
-
-  number_is_plain(case.moment)
-  if not case.losses.is_empty() { list_splits(case.losses) }
 }

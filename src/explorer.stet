@@ -138,15 +138,7 @@ fn next_batch(history: History, edit cuts: Search, tried: Trials, size: Size) ->
   }
 
   var batch = List<Cut>()
-  while batch.size < size and tried.stop() is none {
-    invariant every due: Cut {
-      if is_due(history, due) and (old cuts).has_left(history, due.kept) {
-        cuts.has_left(history, due.kept) or batch.has(due)
-      }
-    }
-
-    batch.push(cuts.next(history) else break)
-  }
+  while batch.size < size and tried.stop() is none { batch.push(cuts.next(history) else break) }
 
   batch
 }

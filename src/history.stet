@@ -89,7 +89,7 @@ pub fn History.cut(self, moment: Line, wanted: [Bool]) -> Cut {
   // No possible cut is out of reach.
   claim if @allows(moment, wanted) { result.kept == wanted }
 
-  // Just what's lost, for the search's proof.
+  // A change is kept just if it's durable, or is wanted and could be there.
   claim every id, change in @changes {
     result.kept[id]
       == (change.durable_from <= moment
@@ -146,13 +146,7 @@ pub fn History.with_needs(self, take wanted: List<Bool>) -> List<Bool> {
     }
 
     if not wanted[id] { continue }
-    for need in change.needs {
-      invariant every kept: List<Bool> {
-        if @has_needs(kept) and is_within(old wanted, kept) { is_within(wanted, kept) and kept[id] }
-      }
-
-      wanted[need] = true
-    }
+    for need in change.needs { wanted[need] = true }
   }
 
   wanted
@@ -212,15 +206,7 @@ pub fn History.state_after(self, cut: Cut) -> Tree {
     for i, each_edit in change.edits {
       invariant state.shows(@start, @kept_edits(cut.kept, id) + change.edits[..i])
 
-      spec before = state
       state.apply(each_edit)
-      proof tree.shows_one_more(
-        @start,
-        @kept_edits(cut.kept, id) + change.edits[..i],
-        before,
-        each_edit,
-        state,
-      )
     }
   }
 

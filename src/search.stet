@@ -55,7 +55,6 @@ pub fn Search.new(history: History) -> Search {
     }
   } by {
     prove all_ends[end_of(kept)] == end_of(kept)
-    prove any end in order { end == end_of(kept) }
   }
 
   Search { waiting }

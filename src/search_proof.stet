@@ -124,10 +124,8 @@ proof fn given_or_planned(
 
   if not skips_from(history, kept, from) {
     same_skips(history, end, kept, skips, cut, end)
-    lines_rise(history)
   } else if not (plan is some(next) and next.skip == from) {
     same_skips(history, end, kept, skips, cut, from)
-    prove not is_skip(history, kept, from)
     given_or_planned(history, end, kept, skips, cut, least, from + 1, plan)
   }
 }

@@ -20,8 +20,6 @@ pub fn shrink<E>(
   claim tried.remembers(old tried)
 
   loop {
-    invariant tried.remembers(old tried)
-
     match improve(history, failure, edit tried, test) {
       :smaller(smaller) => failure = smaller
       :smallest => return Shrunk { failure, is_finished: true }

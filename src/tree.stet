@@ -192,8 +192,3 @@ pub fn Tree.fingerprint(self) -> Fingerprint {
 
   hash.digest()
 }
-
-pub proof fn shows_one_more(start: Tree, edits: [Edit], before: Tree, change: Edit, after: Tree) {
-  require before.shows(start, edits), after.shows(before, [change])
-  claim after.shows(start, edits + [change])
-}
