@@ -74,6 +74,14 @@ expect_exit 1 explore start one.log --memory 50M --recover "$allocate" --check t
 expect_exit 0 explore start one.log --open-files 40 --processes 5000 --recover true \
   --check 'grep -q "open files  *40 " /proc/self/limits && grep -q "processes  *5000 " /proc/self/limits'
 
+# The scratch folder is never made in the starting one, even by way of a link.
+ln -s start alias
+for inside in start alias; do
+  (TMPDIR=$inside && expect_exit 2 explore start one.log --recover true --check true)
+  expect_text err "is in the starting folder, which mustn't change"
+  expect_nothing_left
+done
+
 # A signal stops the commands, and still gets a report.
 : > pids
 "$PROGRAM" explore start four.log --jobs 2 --timeout 60s --recover "$hang" --check true > out &
