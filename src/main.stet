@@ -172,6 +172,10 @@ fn exit_code(found: explorer.Exploration) -> u8 {
 }
 
 fn run(options: Options) -> u8 {
+  claim if succeeds and options.command is :explore(_, _, _) {
+    any explore returned code { result == code }
+  }
+
   chosen = rules.parse(options.rules, options.sector)
   match options.command {
     :explore(start, log_file, how) => return explore(start.path(), log_file.path(), how, chosen)

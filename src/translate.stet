@@ -120,6 +120,10 @@ fn Translator.add_change(
   take queues: List<Queue>,
   take needs: List<ChangeId> = [],
 ) -> ChangeId {
+  claim result == old @changes.size
+    and @changes.size == result + 1
+    and @changes[result].line == @line
+
   id = @changes.size
   if @rules.has(:in_order) { queues.push(:everything) }
   needs.append(queues.filter_map(queue => @newest.get(queue)))

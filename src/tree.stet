@@ -22,6 +22,10 @@ pub type Edit =
 
 // Returns the file or folder that the edit changes.
 pub fn Edit.node(self) -> NodeId {
+  // A name belongs to the folder that it's in, and not to what it leads to.
+  claim if self is :bind(slot, _) | :unbind(slot) { result == slot.folder }
+  claim if self is :write(file, _, _) | :resize(file, _) { result == file }
+
   match self {
     :write(file, _, _) | :resize(file, _) => file
     :bind(slot, _) | :unbind(slot) => slot.folder

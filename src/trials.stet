@@ -201,6 +201,10 @@ fn Trials.record(edit self, history: History, cut: Cut, state: Fingerprint) -> R
     found.state == state and found.case.describes(history, cut.kept)
   }
 
+  claim every key, stored in @failures {
+    (old @failures).get(key) == stored or result == :failed(stored)
+  }
+
   claim result is :untested
     or (@outcomes.get(state) is some(known)
       and (@failures.has(state) or not is_wrong(known, history, cut)))
