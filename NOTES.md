@@ -29,8 +29,12 @@
   bits aren't copied. What the log creates has mode 644, or 755 for a folder.
 - The starting folder's data is held in memory. A pipe, socket or device in it is refused, and so is
   a state with a symbolic link that's absolute or could lead outside.
-- The scratch folder is made in `$TMPDIR`, and only SIGKILL or a crash leaves it behind. Neither it
-  nor a rebuilt state may be inside the starting folder, and `rebuild` never replaces a folder.
+- The scratch folder is made in `$TMPDIR`. Neither it nor a rebuilt state may be inside the starting
+  folder, and `rebuild` never replaces a folder, or leaves half a state.
+- SIGINT, SIGTERM, SIGHUP and SIGQUIT leave ten minutes to clean up. A second Ctrl-C, any other fatal
+  signal or a crash ends the program at once, and may leave the scratch folder or half a state.
+- A command that locks or removes the whole scratch folder can spoil the states that run beside it,
+  or end the search with exit 2. The folder is still removed.
 - Once all of a file's names are durably gone, its data counts as durable, so a case can't lose it.
 - A case's part numbers depend on the rules and the sector size.
 - A command's children get one second to end after it does. A command that's stopped for using the
@@ -38,4 +42,6 @@
 - Failures are in one group if they end in the same way, with the same last line of output apart from
   numbers, and lose the same kinds of operation as its example. Lost commits and hangs ignore output.
 - The check's other lines are ignored, and so are names that aren't commits of the log.
-- After a signal the report is printed, and the program ends by that signal.
+- After a signal the report is printed, and the program ends by that signal. Failures are grouped
+  for two more seconds, and the rest only counted. There's no report if the search hadn't begun, and
+  `--max-time` counts from then too, after the log and the starting folder have been read.

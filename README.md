@@ -22,8 +22,9 @@ The report has all three. This is one:
       Rebuild: tmp/powercut rebuild --rules posix --sector 512 demo/start demo/faulty.log 4:1 failure-2
 
 The last line builds that state in a new folder. Its case, `4:1`, is a cut after line 4 that loses
-line 1. You can write your own: `12:3,5-7,9.2` loses lines 3 and 5 to 7, and the second part of
-line 9. The mended store passes, even with tiny sectors and no promises from the disk:
+line 1. You can write your own: `12:3,5-7,9.2` loses lines 3 and 5 to 7, and the second part of line
+9. A case of `-` is read from standard input. The mended store passes, even with tiny sectors and no
+promises from the disk:
 
     CAREFUL=1 tmp/powercut explore demo/start demo/careful.log --rules weakest --sector 8 \
       --recover '"$ORIGIN/demo/store" recover' --check '"$ORIGIN/demo/store" check'
@@ -53,9 +54,10 @@ escapes are `\n \r \t \\ \" \xHH`. `commit` marks when the store told its user t
 `--recover` and then `--check` are run by /bin/sh in a fresh copy of each distinct state. `$STATE`
 is that folder, `$ORIGIN` is where you ran the explorer, and `$TMPDIR` is for that state alone.
 
-A state fails if either command exits with an error, is killed, hangs or leaves a process running.
-It also fails if it lacks a commit that was acknowledged before the cut. So the check has to print
-a line for each commit whose effect is there, or has been replaced by a later one's:
+A state fails if either command exits with an error, is killed, hangs or leaves a process running,
+or if the recovery removes its folder or locks the check out of it. It also fails if it lacks a
+commit that was acknowledged before the cut. So the check has to print a line for each commit whose
+effect is there, or has been replaced by a later one's:
 
     has NAME          this commit survived
     through NAME      so did this one, and every one before it in the log
@@ -102,17 +104,25 @@ After a partial one, it's shrunk until none can be put back, or is marked "not f
 
 ## What's proved, and what's tested
 
-Proved:
-- Every cut that's tested or rebuilt keeps each change that's durable by then, and none from after
-  it, and keeps no change without those that it needs. Working out from your log and rules what's
-  needed and what's durable is only tested, against a separate plain model of the rules above.
-- Given how the commands ended and which commits the check named, a cut passes only if both exited
-  with 0, and no missing commit had been acknowledged by then, or by any later moment that could
-  leave the same changes. Reading the check's output, and carrying the verdict to the report, are
-  only tested.
+The numbers are those of the rules in [NOTES.md](NOTES.md). A *history* is your log, split into the
+changes that reach the disk whole, each with what it needs and when it's durable.
 
-Checked on every run: that the translated log is consistent, which those proofs rest on.
+| Rule | Proved | Where the proof stops: only tested |
+|-|-|-|
+| 1 | A cut keeps no change from after it, and none without those that it needs. Its state has just the names, sizes and bytes that the kept changes leave. | Reading the log, splitting it into changes, and working out what each needs under your rules. |
+| 2 | Every `fsync` and `sync` is in the history. Each earlier change to the flushed file or folder, or for `sync` to any, is durable from that line, and so is in every cut from then on. | `fsync-keeps-name`, and that nothing is durable too soon. An `fsync`'s path is looked up in the explorer's picture of the running store's folder, and keeping that up to date is only tested. |
+| 3 | Every commit is in the history. A state passes only if both commands exited with 0, and no commit that the check left out had been acknowledged at any moment that could leave it. Otherwise there's a failure group, the report names its fault, and the exit code is 1, unless a signal or the explorer's own trouble ends the run. | Running the commands, reading the check's output, and passing states and verdicts between them and the search. Which group a failure joins, and shrinking it. |
+| 4 | "Complete" and exit 0 come only if every cut that the history allows had its state tested. Otherwise each untested cut's line is in the list that the report is made from. | The report's numbers of skips, its wording of that list, and that no cut comes twice. That states with the same SHA-256 fingerprint are alike. |
+| 5 | A cut's case, printed and read back, gives the same cut, and a failure is recorded with its cut's case. | Carrying that case through grouping to the report, the rest of the rebuild command, and writing a state to the disk with its modes, holes and links. |
+| 6 | Reading the starting folder writes nothing. The scratch folder's removal is always attempted, unless the explorer crashes or is killed. | That it succeeds, that no process is left, the limits, and how soon a signal is obeyed. |
 
-Only tested: that the search gives every cut once and reports exactly what's left, grouping and
-shrinking, building states with their holes and links, the limits, killing, and cleaning up. The
-scripts in test/ try those last ones with real files and processes.
+The proofs say nothing of a run that crashes. Those of rules 3 and 4 assume that working out a
+possible cut, its state and its fingerprint doesn't crash either.
+
+Checked on every run: that a history's changes are in order of line, and that each needs only
+earlier ones, which are durable by the time that it is. The proofs rest on that.
+
+The tests compare the states at each moment, and which of them a missing commit fails, with a
+separate plain model of the rules above, on small logs. The scripts in test/ use real files and
+processes, and stop searches of a 400 MB write. If they're run as root, test/unprivileged.sh drops
+root's capabilities, so that modes bind it as they do other users.
