@@ -39,6 +39,8 @@
 - A case's part numbers depend on the rules and the sector size.
 - A command's children get one second to end after it does. A command that's stopped for using the
   terminal counts as hung. `--max-time` lets the running commands finish.
+- While the explorer is paused, as by Ctrl-Z, or too busy to read their output, the commands'
+  timeouts stand still. Each such gap uses up at most a hundredth of one.
 - Failures are in one group if they end in the same way, with the same last line of output apart from
   numbers, and lose the same kinds of operation as its example. Lost commits and hangs ignore output.
 - The check's other lines are ignored, and so are names that aren't commits of the log.

@@ -14,6 +14,9 @@ import ./verdict { Ending, Fault, Run }
 const max_output_bytes = 2000  // What's kept from the end of each stream.
 const straggler_grace = 1s     // How long a command's children may outlive it.
 
+// A command's time is counted in this many steps.
+const timeout_steps = 100
+
 // Unless the user says otherwise, a file may be this much larger than the state's largest.
 const default_growth = 1 << 30
 
@@ -157,18 +160,17 @@ fn run(
 ) -> Run {
   var printed = List<u8>()
   stop = exec.StopOptions { signal: :kill, grace: 0s, error_bytes: max_output_bytes }
-  result = exec.run_streaming(
-    exec.any_shell("/bin/sh", line),
-    start,
-    timeout,
-    stop: stop,
-    chunk => {
-      on_output(chunk)
-      printed = concat([printed, chunk.last_items(max_output_bytes)]).last_items(max_output_bytes)
+  result = tasks.cancel_when(
+    () => {
+      exec.run_streaming(exec.any_shell("/bin/sh", line), start, stop: stop, chunk => {
+        on_output(chunk)
+        printed = concat([printed, chunk.last_items(max_output_bytes)]).last_items(max_output_bytes)
+      }) catch e {
+        e.result
+      }
     },
-  ) catch e {
-    e.result
-  }
+    () => wait_out(timeout),
+  )
 
   if result.status is not :exited(_) { kill_orphans() }
 
@@ -177,6 +179,14 @@ fn run(
     .replace("{real_place}/state", "$STATE")
     .replace("{real_place}/tmp", "$TMPDIR")
   Run { ending: ending_of(result), output }
+}
+
+// While the explorer is paused or busy, a command may be waiting for its output to be read. That
+// isn't its fault, so however long such a gap is, it costs the command only one step.
+fn wait_out(timeout: Duration) {
+  for _ in 0..timeout_steps {
+    if tasks.sleep(timeout / timeout_steps) is not :woke { return }
+  }
 }
 
 // A command's descendants are watched by its parent, which it can kill. After this call, they then
@@ -207,8 +217,9 @@ fn ending_of(result: exec.RunResult) -> Ending {
     :exited(0) if not result.complete => :left_processes
     :exited(code) => :exited(code)
     :killed(signal) => :killed(signal)
-    :timed_out | :needs_terminal => :hung
+    // If the cancel didn't come from `wait_out`, `test_state` drops the outcome.
+    :canceled | :timed_out | :needs_terminal => :hung
     :failed(cause) => fail CannotRun { reason: "{cause}" }
-    :not_runnable | :too_large | :canceled => fail CannotRun { reason: "{result.status}" }
+    :not_runnable | :too_large => fail CannotRun { reason: "{result.status}" }
   }
 }
