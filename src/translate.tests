@@ -23,6 +23,10 @@ test "a write tears at sectors" {
   expect states(`write f 0 "NEW"`, "atomic-write") == "f=NEW | f=old"
 }
 
+test "an atomic write isn't torn by losing the size that made room for it" {
+  expect states(`truncate f 6; write f 0 "ABCDE"`, "atomic-write") == "f=ABCDE_ | f=old | f=old___"
+}
+
 test "a sector never has a later write without an earlier one" {
   expect states(`write f 0 "A"; write f 1 "B"`) == "f=ABd | f=Ald | f=old"
 }
