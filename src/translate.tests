@@ -132,3 +132,44 @@ test "a removed file's data is in doubt while any of its names may come back" {
   lines = `mkdir d; link f d/g; sync; write f 0 "N"; unlink f; unlink d/g; fsync .`
   expect states(lines) == "d/ | d/ d/g=Nld | d/ d/g=old"
 }
+
+type Small = Int where 0 <= it <= 7
+
+// A write has one byte more than its count.
+type FileStep = write(at: Small, count: Small) | truncate(Small)
+
+// Returns what f holds if a running system does just the chosen steps, each of them whole.
+fn replayed(steps: [FileStep], chosen_bits: Int) -> Text {
+  var bytes = copy "old".bytes
+  for i, step in steps {
+    if ((chosen_bits >> i) & 1) == 0 { continue }
+    match step {
+      :write(at, count) => {
+        bytes.grow_to(at + count + 1, 0)
+        bytes[at..at + count + 1].fill(u8(65 + i))
+      }
+      :truncate(size) => {
+        bytes.truncate(size)
+        bytes.grow_to(size, 0)
+      }
+    }
+  }
+
+  "f={helpers.visible(bytes)}"
+}
+
+// This asks only what the promise means to a user, and knows nothing of sectors or order.
+test "with atomic writes, a file is as some of its operations leave it, each done whole" (
+  drawn: List<FileStep>,
+  others: List<rules.Rule>,
+) {
+  steps = drawn.first_items(6)
+  lines = List.filled_by(steps.size, i => match steps[i] {
+    :write(at, count) => "write f {at} \"{Char(u8(65 + i))}\" * {count + 1}"
+    :truncate(size) => "truncate f {size}"
+  })
+
+  whole = Set.of(List.filled_by(1 << steps.size, bits => replayed(steps, bits)))
+  rule_list = (["atomic-write"] + others.first_items(1).map(rule => rule.word)).join(",")
+  expect states(lines.join(";"), rule_list).split_text(" | ").filter(s => not whole.has(s)) == []
+}
