@@ -89,7 +89,7 @@ Whatever you choose:
 | data-before-rename | A file's data is on the disk before its rename | | | yes | yes |
 | fsync-keeps-name | `fsync` also makes each name in its path durable | | | yes | yes |
 | in-order | Everything reaches the disk in order, and data before size | | | | yes |
-| atomic-write | A write is never torn, nor parted from its size | | | | |
+| atomic-write | A write is never torn, nor kept without the size that it needs | | | | |
 
 ## When there are too many states
 

@@ -51,6 +51,7 @@ data Update {
   at: Int = 0,
   bytes: List<u8> = [],
   size: Int? = none,
+  size_before: Int = 0,
   is_shrink: Bool = false,
   names: List<(Name, Int?)> = [],  // What each name leads to afterward.
   renamed: Int = -1,
@@ -136,8 +137,9 @@ type Model {
 }
 
 fn Model.add(edit self, update: Update) {
+  size_before = @now.sizes.get(update.file) else 0
   @now.apply(update)
-  @updates.push(Update { ..update, line: @lines.size + 1 })
+  @updates.push(Update { ..update, line: @lines.size + 1, size_before })
 }
 
 // Returns the step's line, or none if it would fail.
@@ -260,7 +262,9 @@ fn Model.is_ordered(self, earlier: Update, later: Update) -> Bool {
 
     shows_it =
       earlier.line == later.line and earlier.at + earlier.bytes.size == (later.size else -1)
+    makes_room = earlier.size is not none and earlier.size_before < later.at + later.bytes.size
     return (earlier.size is not none and later.size is not none)
+      or (@rules.has(:atomic_write) and makes_room)
       or (@rules.has(:safe_append) and shows_it)
   }
 

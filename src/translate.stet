@@ -26,7 +26,8 @@ type Translator {
   commits: Map<Text, Line> = Map(),
   newest: Map<Queue, ChangeId> = Map(),
   unflushed: Map<NodeId, List<ChangeId>> = Map(),  // What a flush of each node would make durable.
-  shrinks: Map<NodeId, List<Shrink>> = Map(),
+  shrinks: Map<NodeId, Resizes> = Map(),
+  growths: Map<NodeId, Resizes> = Map(),
   removals: Map<NodeId, List<ChangeId>> = Map(),  // The changes that took a name from each node.
   flushes: ProofOnly<List<Flush>> = proof_only([]),
 }
@@ -133,6 +134,7 @@ fn Translator.add_change(
       @removals.get_or_insert(unnamed, []).push(id)
     }
 
+    if each_edit is :resize(file, size) { @note_resize(file, size, id) }
     @live.apply(each_edit)
     @unflushed.get_or_insert(each_edit.node(), []).push(id)
   }

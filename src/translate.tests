@@ -25,6 +25,8 @@ test "a write tears at sectors" {
 
 test "an atomic write isn't torn by losing the size that made room for it" {
   expect states(`truncate f 6; write f 0 "ABCDE"`, "atomic-write") == "f=ABCDE_ | f=old | f=old___"
+  expect states(`truncate f 6; write f 0 "ABC"`, "atomic-write")
+    == "f=ABC | f=ABC___ | f=old | f=old___"
 }
 
 test "a sector never has a later write without an earlier one" {

@@ -1,8 +1,26 @@
 // Writes and truncations.
 part of translate
 
-// A truncation that made a file smaller.
-data Shrink { size: Offset, id: ChangeId }
+// Some changes to one file's size, each with the smaller of its sizes before and after. Those rise,
+// since a change is forgotten once a later one goes as low.
+type Resizes { lows: List<(Offset, ChangeId)> = [] }
+
+fn Resizes.add(edit self, low: Offset, id: ChangeId) {
+  @lows.truncate(@lows.partition_point(((size, _)) => size < low))
+  @lows.push((low, id))
+}
+
+fn Resizes.latest_below(self, limit: Int) -> ChangeId? {
+  count = @lows.partition_point(((size, _)) => size < limit)
+  if count == 0 { none } else { @lows[count - 1].1 }
+}
+
+// Call this before the live file gets its new size.
+fn Translator.note_resize(edit self, file: NodeId, size: Offset, id: ChangeId) {
+  old_size = @size_of(file)
+  edit resizes = if size < old_size { @shrinks } else { @growths }
+  resizes.get_or_insert(file, Resizes {}).add(min(size, old_size), id)
+}
 
 fn Translator.file_at(self, path: [Text]) -> NodeId {
   node = @node_at(path)
@@ -33,12 +51,15 @@ fn Translator.write(edit self, file: NodeId, offset: Offset, bytes: [u8]) {
 fn Translator.write_whole(edit self, file: NodeId, offset: Offset, bytes: [u8]) {
   end = offset + bytes.size
   var edits: List<Edit> = [:write(file, offset, bytes)], queues = @sectors(file, offset, end)
+  var needs = @shrinks_under(file, end)
   if end > @size_of(file) {
     edits.push(:resize(file, end))
     queues.push(:size(file))
+  } else if @growths.get(file)?.latest_below(end) is some(made_room) {
+    needs.push(made_room)  // Without it, the file would end before the write does.
   }
 
-  _ = @add_change(edits, queues, @shrinks_under(file, end))
+  _ = @add_change(edits, queues, needs)
 }
 
 fn Translator.write_in_sector(edit self, file: NodeId, offset: Offset, bytes: [u8]) {
@@ -70,13 +91,9 @@ fn Translator.sectors(self, file: NodeId, offset: Offset, end: Offset) -> List<Q
 fn Translator.shrinks_under(self, file: NodeId, end: Offset) -> List<ChangeId> {
   shrinks = @shrinks.get(file) else return []
   sector_end = end.round_up(@rules.sector_size)
-  latest = shrinks.last_where(shrink => shrink.size < sector_end) else return []
-  [latest.id]
+  [shrinks.latest_below(sector_end) else return []]
 }
 
 fn Translator.truncate(edit self, file: NodeId, size: Offset) {
-  old_size = @size_of(file)
-  if size == old_size { return }
-  id = @add_change([:resize(file, size)], [:size(file)])
-  if size < old_size { @shrinks.get_or_insert(file, []).push(Shrink { size, id }) }
+  if size != @size_of(file) { _ = @add_change([:resize(file, size)], [:size(file)]) }
 }
