@@ -1,6 +1,7 @@
-import ./helpers
+import ./helpers { sketch }
 import ./history { Commit }
-import ./trials { Cost, Failure }
+import ./runner { Outcome }
+import ./trials { Budget, Cost, Failure }
 
 const lines = `create g; write f 0 "ABCDEFGH"; fsync g; rename g h; commit one; create i`
 
@@ -69,4 +70,22 @@ test "an incomplete search says what's left" {
 test "a long list of ranges still says where the rest are" {
   expect spans_text(List.filled_by(30, i => (10 * i, 10 * i + 1)))
     .ends_with("190-191 and 10 more ranges in 200-291")
+}
+
+// Reports on a search of this log, whose recovery fails if `is_bad` says so of a state's sketch.
+fn report_after(log_lines: [Text], max_cuts: Size, is_bad: concurrent fn(Str) -> Bool) -> Text {
+  (history, entries) = (helpers.history_of(log_lines.join(";")), log.parse(log_lines.join("\n")))
+  found = explorer.explore(history, entries, Budget { jobs: 2, max_cuts }, (state, _) => {
+    Outcome { fault: if is_bad(sketch(state)) { :broke(:recovery, :exited(1)) } else { none } }
+  })
+
+  text(history, entries, found, "rebuild")
+}
+
+test "a cut that's shrunk to before an operation isn't said to come after it" {
+  opening: List<Text> = ["create LOCK", "# the manifest", "create MANIFEST"]
+  log_lines = opening + List.filled_by(200, i => "create seg{i}")
+  report = report_after(log_lines, 60, state => state != "f=old" and not state.contains("MANIFEST"))
+  expect report.lines()[1..3]
+    == ["  Power is cut after line 1: create LOCK", "  No operation is lost"]
 }
