@@ -231,5 +231,7 @@ pub fn Operation.kind(self) -> Text {
 
 // Takes a line that has an operation.
 pub fn operation_at(entries: [Entry], line: Line) -> read Operation {
+  claim any entry in entries { entry.line == line and entry.operation == result }
+
   entries[entries.partition_point(entry => entry.line < line)].operation
 }

@@ -1,3 +1,4 @@
+import random
 import ./helpers { sketch }
 import ./history { Commit }
 import ./runner { Outcome }
@@ -88,4 +89,26 @@ test "a cut that's shrunk to before an operation isn't said to come after it" {
   report = report_after(log_lines, 60, state => state != "f=old" and not state.contains("MANIFEST"))
   expect report.lines()[1..3]
     == ["  Power is cut after line 1: create LOCK", "  No operation is lost"]
+}
+
+// The recovery fails if the state has anything new, but lacks one of the first files.
+test "each line that a report quotes is that line of the log" (seed: u64) {
+  var rng = random.new(seed), log_lines = List<Text>()
+  for i in 0..150 {
+    for _ in 0..rng.below(3) {
+      log_lines.push(if rng.below(2) == 0 { "" } else { "# next" })
+    }
+
+    log_lines.push("create g{i}")
+  }
+
+  wanted = "g{rng.below(5)}="
+  report = report_after(log_lines, 1 + rng.below(80), state => {
+    state != "f=old" and not state.contains(wanted)
+  })
+
+  for line in report.lines().filter(line => line.contains(": create")) {
+    (number, quoted) = (line.cut_text("line ").1 else panic("it names a line")).cut_text(": ")
+    expect quoted == log_lines[(number.to_int() else panic("that's a number")) - 1]
+  }
 }
