@@ -168,6 +168,11 @@ pub fn History.last_moment(self, cut: Cut) -> Line {
   last
 }
 
+// Returns the last line before this change's that changes anything, or 0.
+pub fn History.moment_before(self, id: ChangeId) -> Line {
+  @changes[..id].last_where(earlier => earlier.line < @changes[id].line)?.line else 0
+}
+
 // Returns the changes that were made before the cut, but didn't reach the disk.
 pub fn History.lost(self, cut: Cut) -> List<ChangeId> {
   var lost = List<ChangeId>()

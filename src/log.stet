@@ -233,5 +233,7 @@ pub fn Operation.kind(self) -> Text {
 pub fn operation_at(entries: [Entry], line: Line) -> read Operation {
   claim any entry in entries { entry.line == line and entry.operation == result }
 
-  entries[entries.partition_point(entry => entry.line < line)].operation
+  found = entries[entries.partition_point(entry => entry.line < line)]
+  if found.line != line { panic("the line has an operation") }
+  found.operation
 }

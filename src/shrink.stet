@@ -89,7 +89,7 @@ fn halvings(count: Size) -> List<(Size, Size)> {
 
 fn Guess.cut(self, history: History, from: Cut, lost: [ChangeId]) -> Cut {
   match self {
-    :cut_before(position) => history.cut(history.changes[lost[position]].line - 1, from.kept)
+    :cut_before(position) => history.cut(history.moment_before(lost[position]), from.kept)
     :put_back(start, end) => {
       var wanted = copy from.kept
       for id in lost[start..end] { wanted[id] = true }
