@@ -130,6 +130,29 @@ test "a change of names that couldn't have happened is refused" {
   expect refusal("mkdir d; rename d d/e") == "2: d can't be moved into itself"
 }
 
+// Besides the file f and the folder d, it starts with the links to_f and to_d.
+fn refusal_with_links(lines: Str) -> Text {
+  var start = helpers.tree_of([("f", "old")])
+  bodies: List<(Text, tree.Body)> = [
+    ("d", :folder(Map())),
+    ("to_f", :symlink("f")),
+    ("to_d", :symlink("d")),
+  ]
+  for (name, body) in bodies {
+    node = start.add(Node { mode: 0o777, body })
+    start.apply(:bind(Slot { folder: tree.top, name }, node))
+  }
+
+  (entries, posix) = (log.parse(lines.replace(";", "\n")), rules.parse("posix", 2))
+  _ = history_of(start, entries, posix) catch e { return "{e.line}: {e.reason}" }
+  "accepted"
+}
+
+test "a flush of a symbolic link isn't taken for one that does nothing" {
+  expect refusal_with_links(`write f 0 "N"; fsync to_f`)
+    == "2: to_f is a symbolic link, which a log doesn't follow"
+}
+
 test "a removed file's data is in doubt while any of its names may come back" {
   lines = `mkdir d; link f d/g; sync; write f 0 "N"; unlink f; unlink d/g; fsync .`
   expect states(lines) == "d/ | d/ d/g=Nld | d/ d/g=old"
