@@ -153,6 +153,31 @@ test "a flush of a symbolic link isn't taken for one that does nothing" {
     == "2: to_f is a symbolic link, which a log doesn't follow"
 }
 
+// These are the only calls that Linux applies to a link itself. The rest would follow it, or fail.
+const calls_on_a_link: List<Text> = ["rename @ new", "rename f @", "link @ new", "unlink @"]
+
+test "an operation is refused unless it means the same whether or not links are followed" {
+  call = each(
+    "create @",
+    "mkdir @",
+    `write @ 0 "x"`,
+    `append @ "x"`,
+    "truncate @ 0",
+    "rename @ new",
+    "rename f @",
+    "rename d @",
+    "link @ new",
+    "link f @",
+    "unlink @",
+    "rmdir @",
+    "fsync @",
+  )
+
+  path = each("to_f", "to_d", "to_d/old", "to_d/new")
+  is_accepted = refusal_with_links("create d/old; {call.replace("@", path)}") == "accepted"
+  expect is_accepted == (calls_on_a_link.has(call) and not path.contains("/"))
+}
+
 test "a removed file's data is in doubt while any of its names may come back" {
   lines = `mkdir d; link f d/g; sync; write f 0 "N"; unlink f; unlink d/g; fsync .`
   expect states(lines) == "d/ | d/ d/g=Nld | d/ d/g=old"
