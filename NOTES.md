@@ -22,7 +22,8 @@
 ## Other rules that a user would notice
 - A log that couldn't have happened from the starting folder is refused, with the line. So is
   `create` of a name that exists, and a commit's name that's used twice.
-- A log's paths don't follow symbolic links, and it can't write to a file that has no name left.
+- A log's paths don't follow symbolic links, so a write or an `fsync` through one is refused. Nor can
+  a log write to a file that has no name left.
 - States differ if their names, bytes, modes, holes or hard links do. Each is tested once, so the
   commands have to give the same answer for the same state.
 - Holes are kept in pages of 4,096 bytes. Owners, times, extended attributes and set-id and sticky

@@ -145,6 +145,10 @@ fn Translator.add_change(
 
 fn Translator.fsync(edit self, path: [Text]) {
   node = @node_at(path)
+  if @live.nodes[node].body is :symlink(_) {
+    fail mistake(path, "is a symbolic link, which a log doesn't follow")
+  }
+
   make_durable(edit @changes, @unflushed.swap_remove(node) else [], @line)
   @flushes = proof_only(@flushes + [Flush { line: @line, node }])
   if @rules.has(:fsync_keeps_name) { make_durable(edit @changes, @changes_along(path), @line) }
