@@ -21,6 +21,14 @@ test "a folder is rebuilt with its links and modes" {
   expect file_details.metadata("copy/d", true)?.mode == 0o555
 }
 
+test "a symbolic link with two names is still one link" {
+  var state = tree_of([])
+  link = state.add(Node { mode: 0o777, body: :symlink("target") })
+  for name in ["a", "b"] { state.apply(:bind(Slot { folder: tree.top, name }, link)) }
+  build(state, io.Folder.open_or_create("copy"))
+  expect sketch(read("copy")) == "a@target b->a"
+}
+
 test "holes aren't read" {
   io.make_folders("start")
   io.save("start/f", concat([List.filled(8192, u8(0)), "end"]))
