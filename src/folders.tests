@@ -29,6 +29,51 @@ test "a symbolic link with two names is still one link" {
   expect sketch(read("copy")) == "a@target b->a"
 }
 
+type Kind = file | folder | link_beside | link_above
+
+// A new node, or with `again` another name for an earlier one, in one of the folders so far.
+data Addition { parent: u8, kind: Kind, again: u8?, is_private: Bool }
+
+fn Addition.node(self) -> Node {
+  mode = if @is_private { 0o700 } else { 0o755 }
+  match @kind {
+    :file => Node { mode, body: tree_of([("f", "x".repeat(Int(@parent)))]).nodes[1].body }
+    :folder => Node { mode, body: :folder(Map()) }
+    :link_beside => Node { mode: 0o777, body: :symlink("n0") }
+    :link_above => Node { mode: 0o777, body: :symlink("../n0") }
+  }
+}
+
+test "any state is built just as it is, unless a link would lead outside" (
+  additions: List<Addition>,
+) {
+  var state = Tree(), parents: List<NodeId> = [tree.top], others = List<NodeId>()
+  var leads_outside = false
+  for i, addition in additions.first_items(12) {
+    node = if addition.again is some(pick) and not others.is_empty() {
+      others[Int(pick) % others.size]
+    } else {
+      state.add(addition.node())
+    }
+
+    folder = parents[Int(addition.parent) % parents.size]
+    state.apply(:bind(Slot { folder, name: "n{i}" }, node))
+    body = state.nodes[node].body
+    if body is :folder(_) { parents.push(node) } else { others.push(node) }
+    if folder == tree.top and body is :symlink("../n0") { leads_outside = true }
+  }
+
+  top = io.Folder.open_or_create("copy")
+  if leads_outside {
+    expect build(state, top) fails Unsupported { .. }
+    return
+  }
+
+  build(state, top)
+  copied = read("copy")
+  expect sketch(copied) == sketch(state) and copied.fingerprint() == state.fingerprint()
+}
+
 test "holes aren't read" {
   io.make_folders("start")
   io.save("start/f", concat([List.filled(8192, u8(0)), "end"]))
