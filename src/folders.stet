@@ -91,19 +91,28 @@ pub fn build(state: Tree, top: io.Folder) {
 }
 
 fn build_item(state: Tree, item: Item, top: io.Folder) {
-  if item.first_path is some(first) and state.nodes[item.node].body is :file(_) {
+  body = state.nodes[item.node].body
+  if item.first_path is some(first) {
+    // From this name the link may lead somewhere else, and only making one here checks that.
+    if body is :symlink(target) {
+      build_symlink(top, item.path, target)
+      top.remove(item.path, durable: false)
+    }
+
     return file_details.make_hard_link_in(top, first, item.path)
   }
 
-  match state.nodes[item.node].body {
+  match body {
     :folder(_) => top.make_folders(item.path, mode: 0o700, durable: false)
     :file(contents) => build_file(contents, top.create_new(item.path, none, mode: 0o600))
-    // Through a link to the outside, every recovery would change the same real files.
-    :symlink(target) => file_details.make_symlink_below(
-      top, item.path, target,
-    ) catch io.Error { reason: :invalid, .. } {
-      fail Unsupported { path: item.path, reason: "a link has to lead plainly to a name inside" }
-    }
+    :symlink(target) => build_symlink(top, item.path, target)
+  }
+}
+
+// Through a link to the outside, every recovery would change the same real files.
+fn build_symlink(top: io.Folder, path: Str, target: Str) {
+  file_details.make_symlink_below(top, path, target) catch io.Error { reason: :invalid, .. } {
+    fail Unsupported { path, reason: "a link has to lead plainly to a name inside" }
   }
 }
 
