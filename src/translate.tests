@@ -223,3 +223,13 @@ test "with atomic writes, a file is as some of its operations leave it, each don
   rule_list = (["atomic-write"] + others.first_items(1).map(rule => rule.word)).join(",")
   expect states(lines.join(";"), rule_list).split_text(" | ").filter(s => not whole.has(s)) == []
 }
+
+// Reading a history, and making each of its cuts, takes time for each of these.
+fn need_count(routine: Str, rounds: Int, rule_list: Str) -> Int {
+  lines = List.filled_by(rounds, round => routine.replace("@", "{round}")).join(";")
+  helpers.history_of(lines, rule_list).changes.sum(change => change.needs.size)
+}
+
+test "a rename doesn't list again all the data that the one before it needed" {
+  expect need_count(`append f "x"; rename f locked; rename locked f`, 500, "journaled") < 10_000
+}
