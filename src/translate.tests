@@ -233,3 +233,23 @@ fn need_count(routine: Str, rounds: Int, rule_list: Str) -> Int {
 test "a rename doesn't list again all the data that the one before it needed" {
   expect need_count(`append f "x"; rename f locked; rename locked f`, 500, "journaled") < 10_000
 }
+
+// Each leaves the names as they were. @ is the number of the round.
+const chores: List<Text> = [
+  `append f "xyz"`,
+  `write f 1 "xyz"`,
+  "truncate f 1",
+  "truncate f 9",
+  "rename f g; rename g f",
+  "link f g; rename g h; unlink h",
+  `create t; append t "x"; rename t f`,
+  "mkdir d; rename f d/f; rename d/f f; rmdir d",
+  "mkdir d@; rename d@ e; rmdir e",
+  "fsync .",
+]
+
+test "a log that's twice as long has about twice as many needs" (picks: [u8; 4]) {
+  routine = picks.map(pick => chores[Int(pick) % chores.size]).join(";")
+  rule_list = each("weakest", "journaled", "sequential", "data-before-rename,atomic-write")
+  expect 2 * need_count(routine, 60, rule_list) <= 5 * need_count(routine, 30, rule_list)
+}
