@@ -37,6 +37,8 @@
 - A command that locks or removes the whole scratch folder can spoil the states that run beside it,
   or end the search with exit 2. The folder is still removed.
 - Once all of a file's names are durably gone, its data counts as durable, so a case can't lose it.
+- With `data-before-rename` but not `atomic-rename`, which no preset has, a log that gives one
+  unflushed file 10,000 different names takes most of a minute to read.
 - A case's part numbers depend on the rules and the sector size.
 - A command's children get one second to end after it does. A command that's stopped for using the
   terminal counts as hung. `--max-time` lets the running commands finish.

@@ -28,7 +28,8 @@ type Translator {
   unflushed: Map<NodeId, List<ChangeId>> = Map(),  // What a flush of each node would make durable.
   shrinks: Map<NodeId, Resizes> = Map(),
   growths: Map<NodeId, Resizes> = Map(),
-  removals: Map<NodeId, List<ChangeId>> = Map(),  // The changes that took a name from each node.
+  removals: Map<NodeId, List<ChangeId>> = Map(),   // The changes that took a name from each node.
+  renames: Map<(NodeId, Slot), ChangeId> = Map(),  // The last to give each node each name.
   flushes: ProofOnly<List<Flush>> = proof_only([]),
 }
   claim honors(@changes, @flushes) and every flush in @flushes { flush.line <= @line }

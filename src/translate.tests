@@ -89,6 +89,14 @@ test "a rename can replace a file before the new data is there" {
   expect states(lines, "posix,data-before-rename") == "f=N"
 }
 
+test "a rename by another name waits for the data too" {
+  rule_list = each("data-before-rename", "posix,data-before-rename")
+  lines = `link f g; sync; write f 0 "N"; rename f a; rename g b; rename b c`
+  for state in states(lines, rule_list).split_text(" | ") {
+    if state.contains("=old") { expect not ["a", "b", "c"].any(name => state.contains(name)) }
+  }
+}
+
 test "a rename leaves one name only if renames are atomic" {
   expect states("rename f g") == "f=old | g=old"
   expect states("rename f g", "weakest") == " | f=old | f=old g->f | g=old"
@@ -250,6 +258,10 @@ const chores: List<Text> = [
 
 test "a log that's twice as long has about twice as many needs" (picks: [u8; 4]) {
   routine = picks.map(pick => chores[Int(pick) % chores.size]).join(";")
-  rule_list = each("weakest", "journaled", "sequential", "data-before-rename,atomic-write")
+  in_halves = "data-before-rename,atomic-write"
+  rule_list = each("weakest", "journaled", "sequential", "journaled,atomic-write", in_halves)
+
+  // Half a rename into a new folder follows no earlier rename, so it has to list all the data.
+  if rule_list == in_halves and routine.contains("d/f") { return }
   expect 2 * need_count(routine, 60, rule_list) <= 5 * need_count(routine, 30, rule_list)
 }

@@ -87,15 +87,28 @@ fn Translator.rename(edit self, from: [Text], to: [Text]) {
     queues.push(:folder_renames)  // Out of order, two folders could end up inside each other.
   } else {
     if replaced is some(other) and @is_folder(other) { fail mistake(to, "is a folder") }
-    if @rules.has(:data_before_rename) { needs = @unflushed_in(node) }
-    if not @rules.has(:atomic_rename) {
-      _ = @add_change([:bind(target, node)], @name_queues([target]), needs)
-      _ = @add_change([:unbind(source)], @name_queues([source]))
-      return
-    }
+    if not @rules.has(:atomic_rename) { return @rename_in_halves(node, source, target) }
+    needs = @data_before_rename(node, [source, target])
   }
 
   // What's moved to a folder that has vanished would have neither name.
   if source.folder != target.folder { needs.append(@changes_along(to[..to.size - 1])) }
-  _ = @add_change([:bind(target, node), :unbind(source)], queues, needs)
+  id = @add_change([:bind(target, node), :unbind(source)], queues, needs)
+  @renames[(node, target)] = id
+}
+
+fn Translator.rename_in_halves(edit self, file: NodeId, source: Slot, target: Slot) {
+  needs = @data_before_rename(file, [target])
+  id = @add_change([:bind(target, file)], @name_queues([target]), needs)
+  @renames[(file, target)] = id
+  _ = @add_change([:unbind(source)], @name_queues([source]))
+}
+
+// Returns the data that a rename needs, if it changes these names. It follows any earlier rename
+// of the file to one of them, so what that one needed is left out.
+fn Translator.data_before_rename(self, file: NodeId, slots: [Slot]) -> List<ChangeId> {
+  if not @rules.has(:data_before_rename) { return [] }
+  ids = @unflushed.get(file) else return []
+  earlier = slots.filter_map(slot => @renames.get((file, slot))).max() else 0
+  copy ids[ids.partition_point(id => id < earlier)..]
 }
