@@ -6,6 +6,13 @@
   commit has lost them all.
 - "The fewest lost operations" can only be known once every cut has been tried. When a limit ends
   the search, a failure is shrunk until no single operation can be put back, and the report says so.
+- Should the explorer's own trouble still give a report? Today a state that can't be built or run,
+  as with a link that leads outside or too many open files, ends the search with exit 2, and the
+  failures found so far aren't shown. It could instead count that state as unexplored.
+- Should commands be kept apart? Today they aren't, so one that locks or removes the scratch folder
+  harms the others. Stopping that would take a sandbox or a user for each.
+- Should a state keep set-id and sticky bits, owners, times and links to the outside, and should a log
+  be able to write to an unlinked file? A store that relies on one of those can't be tested today.
 
 ## Rules that must always hold
 1. **I'm never shown a state that my rules forbid.** Nothing in it comes from after the cut, and
@@ -29,9 +36,13 @@
 - Holes are kept in pages of 4,096 bytes. Owners, times, extended attributes and set-id and sticky
   bits aren't copied. What the log creates has mode 644, or 755 for a folder.
 - The starting folder's data is held in memory. A pipe, socket or device in it is refused, and so is
-  a state with a symbolic link that's absolute or could lead outside.
+  a state with a symbolic link that's absolute, leads outside, or has `.` or `..` after a name.
 - The scratch folder is made in `$TMPDIR`. Neither it nor a rebuilt state may be inside the starting
   folder, and `rebuild` never replaces a folder, or leaves half a state.
+- The report's rebuild command reads the starting folder and the log again, so they have to be
+  unchanged, and not a pipe. It builds in the working folder, so not if that's in the starting one.
+- If your own hard limits are below a command's, such as 1,024 open files, the explorer exits with
+  2 until you lower those options.
 - SIGINT, SIGTERM, SIGHUP and SIGQUIT leave ten minutes to clean up. A second Ctrl-C, any other fatal
   signal or a crash ends the program at once, and may leave the scratch folder or half a state.
 - A command that locks or removes the whole scratch folder can spoil the states that run beside it,

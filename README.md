@@ -79,7 +79,9 @@ Whatever you choose:
   that emptied it. An atomic move to another folder needs the names that lead there.
 - What a durable change needs is durable too.
 
-`--rules` adds promises. It takes a preset, rules or both, as in `journaled,no-safe-append`.
+`--rules` lists the disk's other promises. It takes a preset, rules or both, as in
+`journaled,no-safe-append`. Your list replaces the default, so to add to that, write
+`posix,atomic-write`.
 
 | Rule | Promise | weakest | posix (default) | journaled | sequential |
 |-|-|-|-|-|-|
@@ -111,10 +113,10 @@ changes that reach the disk whole, each with what it needs and when it's durable
 |-|-|-|
 | 1 | A cut keeps no change from after it, and none without those that it needs. Its state has just the names, sizes and bytes that the kept changes leave. | Reading the log, splitting it into changes, and working out what each needs under your rules. |
 | 2 | Every `fsync` and `sync` is in the history. Each earlier change to the flushed file or folder, or for `sync` to any, is durable from that line, and so is in every cut from then on. | `fsync-keeps-name`, and that nothing is durable too soon. An `fsync`'s path is looked up in the explorer's picture of the running store's folder, and keeping that up to date is only tested. |
-| 3 | Every commit is in the history. A state passes only if both commands exited with 0, and no commit that the check left out had been acknowledged at any moment that could leave it. Otherwise there's a failure group, the report names its fault, and the exit code is 1, unless a signal or the explorer's own trouble ends the run. | Running the commands, reading the check's output, and passing states and verdicts between them and the search. Which group a failure joins, and shrinking it. |
+| 3 | Every commit is in the history. A state passes only if both commands exited with 0, and no commit that the check left out had been acknowledged at any moment that could leave it. Otherwise the report has at least one group of failures, with each group's fault, and the exit code is 1, unless a signal or the explorer's own trouble ends the run. | Running the commands, reading the check's output, and passing states and verdicts between them and the search. Which group a failure joins, and shrinking it. |
 | 4 | "Complete" and exit 0 come only if every cut that the history allows had its state tested. Otherwise each untested cut's line is in the list that the report is made from. | The report's numbers of skips, its wording of that list, and that no cut comes twice. That states with the same SHA-256 fingerprint are alike. |
 | 5 | A cut's case, printed and read back, gives the same cut, and a failure is recorded with its cut's case. | Carrying that case through grouping to the report, the rest of the rebuild command, and writing a state to the disk with its modes, holes and links. |
-| 6 | Reading the starting folder writes nothing. The scratch folder's removal is always attempted, unless the explorer crashes or is killed. | That it succeeds, that no process is left, the limits, and how soon a signal is obeyed. |
+| 6 | Reading the starting folder writes nothing. The scratch folder's removal is always attempted, unless the explorer crashes or is killed. | That it succeeds, that no process is left, the limits, and how soon a signal is obeyed. The C code that finds holes isn't proved, but its sandbox can only read. |
 
 The proofs say nothing of a run that crashes. Those of rules 3 and 4 assume that working out a
 possible cut, its state and its fingerprint doesn't crash either.
